@@ -1,0 +1,17 @@
+# Notes
+
+## Open questions about the spec
+- **Where are her generator and her exercises?** Neither was supplied. legacy/answer_key.py is written from the spec's description, with no continuity correction, and exercises.csv is made up. An exercise's "answer key" is what that generator says today, and not a printed copy.
+- **What does two-sided mean when ties make the totals lopsided?** Here it counts every total at least as far from the average total as the observed one. Some textbooks double the smaller tail, which can give another conclusion when there are ties.
+- **Is a p-value equal to alpha significant?** Here it is, as in the printed tables: 1/20 is significant at 0.05.
+- **What if neither ties nor the approximation is the only cause?** The spec names two causes, but either fix may be enough alone, or it may take both. The report then says so, and doesn't pick one.
+- **Does the bell curve's width count as part of handling ties?** Here it does. The trial that fixes only the ties uses the variance of the shared ranks, which is the textbook tie correction.
+
+## Rules that must always hold
+1. The counts over all rank totals add up exactly to the number of ways to choose the group, and each is the true count for its total.
+2. Reordering a sample never changes the new answer.
+3. Significance is decided from the exact fraction, before any rounding.
+4. Tied values share a rank, and a larger value always has a larger rank.
+5. An exercise is reported as changed exactly when its key and the new answer reach different conclusions.
+6. Ties are never blamed in an exercise that has none, and a cause is named alone only if fixing it alone changes the conclusion.
+7. The key that's shown is the one that her own generator gives.
