@@ -1,0 +1,24 @@
+pub fn number(text: Str) -> Fraction { Fraction.read(text) else panic("not a number") }
+
+fn is_same(a: Fraction, b: Fraction) -> Bool { not a.is_below(b) and not b.is_below(a) }
+
+test "a number may be spelled in many ways" {
+  expect is_same(number(each("1.5", "+1.50", "01.5", "15e-1", "0.015E+02")), Fraction(3, 2))
+  expect is_same(number(each("-.25", "-0.25", "-25E-02")), Fraction(-1, 4))
+  expect is_same(number(each("0", "-0", "0.", ".0", "0e999")), Fraction(0, 1))
+}
+
+test "anything else is refused" {
+  expect Fraction.read(each("", ".", "-", "1,5", "1.2.3", ".-5", "--1", " 1", "1_0", "1/2")) is none
+  expect Fraction.read(each("nan", "inf", "e5", "1e", "1e1.5", "1e1000", "0x10", "٣")) is none
+}
+
+test "numbers that a float can't tell apart stay apart" {
+  expect number("0.1").is_below(number("0.10000000000000000000001"))
+  expect number("1e998").is_below(number("1e999"))
+  expect number("0").is_below(number("1e-999"))
+}
+
+test "decimals are ordered as their digits say" (a: i32, b: i32) {
+  expect number("{a}e-3").is_below(number("{b}.0e-3")) == (a < b)
+}
