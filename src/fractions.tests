@@ -1,4 +1,4 @@
-pub fn number(text: Str) -> Fraction { Fraction.read(text) else panic("not a number") }
+import ./helpers { number }
 
 fn is_same(a: Fraction, b: Fraction) -> Bool { not a.is_below(b) and not b.is_below(a) }
 

@@ -1,0 +1,11 @@
+import ./fractions { Fraction }
+
+pub fn number(text: Str) -> Fraction { Fraction.read(text) else panic("not a number") }
+
+pub fn numbers(text: Str) -> List<Fraction> { text.words().map(word => number(word)) }
+
+// Generated samples are small and have few different values, so that ties are common.
+pub type Score = Int where 0 <= it <= 5
+pub type Scores = List<Score> where 1 <= it.size <= 5
+
+pub fn values(scores: [Score]) -> List<Fraction> { scores.map(score => Fraction(score, 1)) }

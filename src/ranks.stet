@@ -1,0 +1,81 @@
+// Ranks the values of two samples together. Tied values share the average of their places, which
+// may end in a half, so every rank and total in this program is doubled to keep it whole.
+import ./fractions { Fraction }
+
+// All that the test needs to know about two samples.
+pub data Ranking {
+  ranks: List<Int>,  // the doubled ranks of both samples, lowest first
+  first_size: Size,
+  first_total: Int,  // the sum of the first sample's doubled ranks
+} where first_size <= ranks.size
+
+// A value and its ties fill the places from just after the smaller values to just before the larger
+// ones. Its doubled rank is the first of those places plus the last.
+pub spec fn doubled_rank(value: Fraction, pool: [Fraction]) -> Int {
+  first_place = pool.count(other => other.less(value)) + 1
+  last_place = pool.size - pool.count(other => value.less(other))
+  first_place + last_place
+}
+
+pub spec fn doubled_ranks(pool: [Fraction]) -> [Int] {
+  pool.map(value => doubled_rank(value, pool))
+}
+
+fn rank_in(value: Fraction, pool: [Fraction]) -> Int {
+  claim result == doubled_rank(value, pool)
+
+  smaller = pool.count(other => other.is_below(value))
+  larger = pool.count(other => value.is_below(other))
+  pool.size + 1 + smaller - larger
+}
+
+pub fn Ranking.shared(first: [Fraction], second: [Fraction]) -> Ranking {
+  claim result.first_size == first.size
+  claim result.first_total == first.sum(value => doubled_rank(value, first + second))
+  claim result.ranks.is_sorted()
+  claim is_permutation(result.ranks, doubled_ranks(first + second))
+
+  pool = first + second
+  ranks = pool.map(value => rank_in(value, pool))
+  prove ranks == doubled_ranks(first + second)
+  Ranking { ranks: ranks.sorted(), first_size: first.size, first_total: ranks[..first.size].sum() }
+}
+
+// **Tied values share a rank, and a larger value has a larger rank.**
+pub proof fn ranks_follow_values(a: Fraction, b: Fraction, pool: [Fraction]) {
+  require pool.has(a), pool.has(b)
+
+  claim (doubled_rank(a, pool) < doubled_rank(b, pool)) == a.less(b)
+  claim (doubled_rank(a, pool) == doubled_rank(b, pool)) == (not a.less(b) and not b.less(a))
+}
+
+// **Reordering a sample never changes the ranking.**
+pub proof fn order_is_ignored(
+  first: [Fraction],
+  second: [Fraction],
+  first_reordered: [Fraction],
+  second_reordered: [Fraction],
+) {
+  require is_permutation(first, first_reordered), is_permutation(second, second_reordered)
+
+  claim Ranking.shared(first, second) == Ranking.shared(first_reordered, second_reordered)
+
+  pool = first + second
+  reordered = first_reordered + second_reordered
+  prove is_permutation(pool, reordered)
+  prove every value in reordered { doubled_rank(value, pool) == doubled_rank(value, reordered) }
+  permutation_map(pool, reordered, value => doubled_rank(value, pool))
+  prove reordered.map(value => doubled_rank(value, pool)) == doubled_ranks(reordered)
+  prove is_permutation(doubled_ranks(pool), doubled_ranks(reordered))
+  permutation_sum(first, first_reordered, value => doubled_rank(value, pool))
+  sum_same(
+    first_reordered,
+    value => doubled_rank(value, pool),
+    value => doubled_rank(value, reordered),
+  )
+
+  before = Ranking.shared(first, second).ranks
+  after = Ranking.shared(first_reordered, second_reordered).ranks
+  prove is_permutation(before, after)
+  permutation_sorted(before, after, (a, b) => a < b)
+}

@@ -1,0 +1,17 @@
+import ./helpers { Scores, numbers, values }
+
+test "tied values share the average of their places" {
+  // The ranks are 1, 3, 3, 3, 5.5 and 5.5.
+  expect Ranking.shared(numbers("7 2 -1"), numbers("2.0 7 20e-1"))
+    == Ranking { ranks: [2, 6, 6, 6, 11, 11], first_size: 3, first_total: 19 }
+}
+
+test "when every value is the same, so is every rank" {
+  expect Ranking.shared(numbers("4"), numbers("4 4"))
+    == Ranking { ranks: [4, 4, 4], first_size: 1, first_total: 4 }
+}
+
+test "sharing leaves the sum of all the ranks alone" (first: Scores, second: Scores) {
+  size = first.size + second.size
+  expect Ranking.shared(values(first), values(second)).ranks.sum() == size * (size + 1)
+}
