@@ -1,0 +1,100 @@
+// The exact rank-sum test: of all the groups that the first sample could have been, what share has
+// a rank total as unusual as its own?
+import big { Nat }
+import ./counts { choose, ways }
+import ./fractions { Fraction }
+import ./ranks { Ranking }
+
+// Which totals count against the null hypothesis: low ones, high ones or both.
+pub table Alternative | word: Str {
+  less                | "less"
+  greater             | "greater"
+  two_sided           | "two-sided"
+}
+
+// `p` isn't reduced. It's the number of unusual groups over the number of all groups.
+pub data Answer { doubled_total: Int, p: Fraction, is_significant: Bool }
+
+// How far a total is from the average group's, times the number of ranks so that it's whole.
+spec fn distance(total: Int, ranking: Ranking) -> Int {
+  offset = total * ranking.ranks.size - ranking.first_size * ranking.ranks.sum()
+  max(offset, -offset)
+}
+
+spec fn is_unusual(total: Int, ranking: Ranking, alternative: Alternative) -> Bool {
+  match alternative {
+    :less => total <= ranking.first_total
+    :greater => total >= ranking.first_total
+    :two_sided => distance(total, ranking) >= distance(ranking.first_total, ranking)
+  }
+}
+
+spec fn unusual_groups(ranking: Ranking, alternative: Alternative, below_total: Int) -> Int {
+  if below_total <= 0 { return 0 }
+  total = below_total - 1
+  groups = ways(ranking.ranks, ranking.first_size, total)
+  unusual_groups(ranking, alternative, total)
+    + if is_unusual(total, ranking, alternative) { groups } else { 0 }
+}
+
+pub fn answer(ranking: Ranking, alternative: Alternative, alpha: Fraction) -> Answer {
+  claim result.doubled_total == ranking.first_total
+  claim result.p.numerator.value() == unusual_groups(ranking, alternative, ranking.ranks.sum() + 1)
+  claim result.p.denominator.value() == choose(ranking.ranks.size, ranking.first_size)
+  claim 0 <= result.p.numerator.value() <= result.p.denominator.value()
+
+  // **Significance is decided from the exact fraction.**
+  claim result.is_significant
+    == (result.p.numerator.value() * alpha.denominator.value()
+      <= alpha.numerator.value() * result.p.denominator.value())
+
+  p = p_value(ranking, alternative)
+  Answer { doubled_total: ranking.first_total, p, is_significant: not alpha.is_below(p) }
+}
+
+fn p_value(ranking: Ranking, alternative: Alternative) -> Fraction {
+  claim result.numerator.value() == unusual_groups(ranking, alternative, ranking.ranks.sum() + 1)
+  claim result.denominator.value() == choose(ranking.ranks.size, ranking.first_size)
+  claim 0 <= result.numerator.value() <= result.denominator.value()
+
+  by_total = counts.by_total(ranking.ranks, ranking.first_size)
+  pool_size = ranking.ranks.size
+  scaled_mean = ranking.first_size * ranking.ranks.sum()
+  observed_distance = (ranking.first_total * pool_size - scaled_mean).abs()
+
+  var unusual = Nat.zero(), all = Nat.zero()
+  for total, count in by_total {
+    invariant unusual.value() == unusual_groups(ranking, alternative, total)
+    invariant unusual.value() <= all.value() == counts.sum_of(by_total[..total])
+
+    is_in_tail = match alternative {
+      :less => total <= ranking.first_total
+      :greater => total >= ranking.first_total
+      :two_sided => (total * pool_size - scaled_mean).abs() >= observed_distance
+    }
+
+    if is_in_tail { unusual = unusual.add(count) }
+    all = all.add(count)
+  }
+
+  Fraction { numerator: unusual.to_integer(), denominator: all.to_integer() }
+}
+
+// **Reordering a sample never changes the new answer.**
+pub proof fn order_is_ignored(
+  first: [Fraction],
+  second: [Fraction],
+  first_reordered: [Fraction],
+  second_reordered: [Fraction],
+  alternative: Alternative,
+  alpha: Fraction,
+) {
+  require is_permutation(first, first_reordered), is_permutation(second, second_reordered)
+
+  claim if Ranking.shared(first, second) returns before
+      and Ranking.shared(first_reordered, second_reordered) returns after {
+    answer(before, alternative, alpha) == answer(after, alternative, alpha)
+  } by {
+    ranks.order_is_ignored(first, second, first_reordered, second_reordered)
+  }
+}
