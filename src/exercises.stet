@@ -1,0 +1,80 @@
+// Reads the teacher's exercises from the same CSV file that her generator reads.
+import csv
+import json
+import ./exact { Alternative }
+import ./fractions { Fraction }
+
+// An exercise as it's written in the file.
+pub data Row { name: Text, first: Text, second: Text, alternative: Text, alpha: Text }
+Row is csv.Csv
+
+pub type Sample = List<Fraction> where it.size > 0
+
+pub data Exercise {
+  row: Row,
+  first: Sample,
+  second: Sample,
+  alternative: Alternative,
+  alpha: Fraction,
+}
+
+pub data Mistake { message: Text }
+
+// Returns every exercise, or fails with the first mistake in the file.
+pub fn read(bytes: [u8]) -> List<Exercise> fails Mistake {
+  text = bytes.utf8() else fail Mistake { message: "the file isn't UTF-8" }
+  read_rows(text) catch e {
+    fail match e {
+      Mistake(mistake) => mistake
+      csv.ParseError(problem) => mistake_on(problem.line, "{problem.kind.message()}")
+      csv.RecordError(problem) => mistake_on(problem.line, "{problem.column}: {problem.message}")
+    }
+  }
+}
+
+fn mistake_on(line: Int, problem: Str) -> Mistake { Mistake { message: "line {line}: {problem}" } }
+
+fn read_rows(text: Str) -> List<Exercise> {
+  var reader = csv.named_reader(text, ','), exercises = List<Exercise>()
+  reader.rename_columns(name => name.trim())
+  for column in csv.column_names<Row>() {
+    if not reader.names.has(column) { fail Mistake { message: "there's no column named {column}" } }
+  }
+
+  while reader.next() {
+    // A spreadsheet saves a blank row as commas.
+    if reader.row.all(cell => cell.is_blank()) { continue }
+    row = reader.decode<Row>(csv.RecordOptions { trim_cells: true })
+    exercises.push(read_exercise(row, reader.line))
+  }
+
+  exercises
+}
+
+fn read_exercise(take row: Row, line: Int) -> Exercise {
+  if row.name.is_blank() { fail mistake_on(line, "the exercise has no name") }
+  first = read_sample(row.first, "first", line)
+  second = read_sample(row.second, "second", line)
+  alternative = Alternative.all.first_where(each => each.word == row.alternative)
+    else fail mistake_on(line, "the alternative must be less, greater or two-sided")
+  alpha =
+    read_alpha(row.alpha) else fail mistake_on(line, "alpha must be a number above 0 and below 1")
+  Exercise { row, first, second, alternative, alpha }
+}
+
+fn read_sample(cell: Str, column: Str, line: Int) -> Sample {
+  var values = List<Fraction>()
+  for word in cell.words() {
+    value = Fraction.read(word)
+      else fail mistake_on(line, "{json.quote(word)} in the {column} sample isn't a number")
+    values.push(value)
+  }
+
+  if values.is_empty() { fail mistake_on(line, "the {column} sample is empty") }
+  values
+}
+
+fn read_alpha(cell: Str) -> Fraction? {
+  alpha = try Fraction.read(cell)
+  if Fraction(0, 1).is_below(alpha) and alpha.is_below(Fraction(1, 1)) { alpha } else { none }
+}
