@@ -44,3 +44,11 @@ pub fn Fraction.read(text: Str) -> Fraction? {
     denominator: power_of_ten(decimals.size + max(-exponent, 0)),
   }
 }
+
+// Returns the nearest decimal with this many places. A half goes away from 0.
+pub fn Fraction.rounded(self, places: Size) -> Fraction {
+  scale = power_of_ten(places)
+  units =
+    @numerator.mul(scale).div_rounded(@denominator, :half_up) else panic("a denominator isn't 0")
+  Fraction { numerator: units, denominator: scale }
+}

@@ -1,0 +1,41 @@
+// Words the results for the teacher. This is the only place where a p-value is rounded.
+import printf
+import unicode
+import ./exact
+import ./exercises { Exercise }
+import ./fractions { Fraction }
+
+pub fn describe(exercise: Exercise, answer: exact.Answer) -> Text {
+  name = printf.replace_control_chars(exercise.row.name)
+  heading = "{name} ({exercise.alternative.word}, alpha {exercise.row.alpha})"
+  lines = [exact_line("new answer", answer, exercise.alpha)]
+  "{heading}\n{unicode.format_table(lines, [])}"
+}
+
+fn exact_line(label: Str, answer: exact.Answer, alpha: Fraction) -> List<Text> {
+  p = "{answer.p.numerator}/{answer.p.denominator} = {decimal_text(answer.p, alpha)}"
+  line(label, answer.doubled_total, p, answer.is_significant)
+}
+
+fn line(label: Str, doubled_total: Int, p: Str, is_significant: Bool) -> List<Text> {
+  conclusion = if is_significant { "significant" } else { "not significant" }
+  ["  {label}", "rank total {halved(doubled_total)}", conclusion, "p = {p}"]
+}
+
+fn halved(doubled: Int) -> Text {
+  if doubled % 2 == 0 { "{doubled / 2}" } else { "{doubled / 2}.5" }
+}
+
+// Rounds a p-value to four places, or to more if it would look like 0 or cross alpha. Some number
+// of places is always enough, since alpha is a decimal.
+fn decimal_text(p: Fraction, alpha: Fraction) -> Text {
+  var places = 4
+  while is_misleading(p.rounded(places), p, alpha) { places += 1 }
+  digits = p.rounded(places).numerator.decimal().pad_start(places + 1, '0')
+  "{digits[..1]}.{digits[1..]}"
+}
+
+fn is_misleading(rounded: Fraction, p: Fraction, alpha: Fraction) -> Bool {
+  rounded.numerator.is_zero() != p.numerator.is_zero()
+    or alpha.is_below(rounded) != alpha.is_below(p)
+}
