@@ -1,3 +1,5 @@
+import ./exact { Alternative }
+import ./exercises { Exercise }
 import ./fractions { Fraction }
 
 pub fn number(text: Str) -> Fraction { Fraction.read(text) else panic("not a number") }
@@ -9,3 +11,16 @@ pub type Score = Int where 0 <= it <= 5
 pub type Scores = List<Score> where 1 <= it.size <= 5
 
 pub fn values(scores: [Score]) -> List<Fraction> { scores.map(score => Fraction(score, 1)) }
+
+pub fn written(scores: [Score]) -> Text { scores.map(score => "{score}").join(" ") }
+
+pub fn exercise(
+  first: Str,
+  second: Str,
+  alternative: Alternative,
+  alpha: Str = "0.05",
+) -> Exercise {
+  exercises.read(
+    "name,first,second,alternative,alpha\na,{first},{second},{alternative.word},{alpha}"
+  )[0]
+}

@@ -1,12 +1,12 @@
 // recheck [FILE]
 //
-// Solves each rank-sum exercise in the file exactly.
+// Solves each rank-sum exercise in the file exactly, and compares that with its old answer key.
 import cli
+import glue
 import io
 import system
-import ./exact
 import ./exercises { Exercise }
-import ./ranks { Ranking }
+import ./recheck { Recheck }
 import ./report
 
 // Rechecks rank-sum exercises by exact counting. FILE is a CSV file with the columns name, first,
@@ -31,12 +31,27 @@ fn print(text: Str) {
   }
 }
 
-fn run(options: Options) {
-  for exercise in read_exercises(options.file) {
-    ranking = Ranking.shared(exercise.first, exercise.second)
-    answer = exact.answer(ranking, exercise.alternative, exercise.alpha)
-    print("{report.describe(exercise, answer)}\n")
+fn check_exercise(exercise: Exercise) -> Recheck {
+  Recheck.of_exercise(exercise) catch e {
+    problem = match e {
+      glue.LibraryError(error) => "failed: {error.message}"
+      recheck.WrongTotal(total) => "gave the rank total {total.given}, and not {total.expected}"
+    }
+
+    fail Failure { exit_code: 3, message: "{exercise.row.name}: the old generator {problem}" }
   }
+}
+
+fn run(options: Options) {
+  all = read_exercises(options.file)
+  var changed_names = List<Text>()
+  for exercise in all {
+    checked = check_exercise(exercise)
+    print("{report.describe(exercise, checked)}\n")
+    if checked.is_changed() { changed_names.push(exercise.row.name) }
+  }
+
+  print(report.summary(changed_names, all.size))
 }
 
 fn main() -> u8 {

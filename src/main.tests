@@ -1,5 +1,7 @@
 // These tests run the real main on a simulated machine.
 import server/scenarios { CommandResult, run_command, start_command }
+import ./generator { Generator, Key }
+import ./helpers { exercise }
 
 const header = "name,first,second,alternative,alpha\n"
 const quiz = header + "Quiz,6 3 5 6 7,9 6 7 6 6 7,less,0.05\n"
@@ -10,9 +12,12 @@ fn with_tool(scene: fn()) {
 
 test "exercises come from a file or from standard input" with scenarios {
   expected = """
-    Quiz (less, alpha 0.05)
+    Quiz (less, alpha 0.05): CHANGED
+      old key     rank total 18  significant      p = 0.0142
       new answer  rank total 22  not significant  p = 50/462 = 0.1082
 
+    Changed: 1 of 1 exercise
+      Quiz
 
     """
   with_tool(() => {
@@ -52,4 +57,20 @@ test "lost output exits with 3" with scenarios {
     process.close_output()
     expect process.wait_for_exit(1m) == 3
   })
+}
+
+type BrokenGenerator {}
+
+BrokenGenerator is Generator {
+  fn answer(self, _first: Str, _second: Str, _alternative: Str, _alpha: Str) -> Key
+      fails glue.LibraryError {
+    fail glue.LibraryError { message: "division by zero" }
+  }
+}
+
+test "a generator that fails is reported with its exercise" with Generator = BrokenGenerator {} {
+  expect check_exercise(exercise("1", "2", :less)) fails Failure {
+    exit_code: 3,
+    message: "a: the old generator failed: division by zero",
+  }
 }

@@ -41,6 +41,17 @@ pub fn Ranking.shared(first: [Fraction], second: [Fraction]) -> Ranking {
   Ranking { ranks: ranks.sorted(), first_size: first.size, first_total: ranks[..first.size].sum() }
 }
 
+// Ranks as the old generator does. The first sample is listed first, so it takes the lower rank in
+// each tie with the second.
+pub fn Ranking.in_input_order(first: [Fraction], second: [Fraction]) -> Ranking {
+  wins = first.sum(value => second.count(other => other.is_below(value)))
+  Ranking {
+    ranks: List.filled_by(first.size + second.size, at => 2 * (at + 1)),
+    first_size: first.size,
+    first_total: first.size * (first.size + 1) + 2 * wins,
+  }
+}
+
 // **Tied values share a rank, and a larger value has a larger rank.**
 pub proof fn ranks_follow_values(a: Fraction, b: Fraction, pool: [Fraction]) {
   require pool.has(a), pool.has(b)

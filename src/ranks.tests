@@ -15,3 +15,8 @@ test "sharing leaves the sum of all the ranks alone" (first: Scores, second: Sco
   size = first.size + second.size
   expect Ranking.shared(values(first), values(second)).ranks.sum() == size * (size + 1)
 }
+
+test "input order gives the first sample the lower rank in a tie" {
+  expect Ranking.in_input_order(numbers("7 2"), numbers("2 7 1"))
+    == Ranking { ranks: [2, 4, 6, 8, 10], first_size: 2, first_total: 12 }
+}

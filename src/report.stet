@@ -4,12 +4,29 @@ import unicode
 import ./exact
 import ./exercises { Exercise }
 import ./fractions { Fraction }
+import ./generator { Estimate }
+import ./recheck { Recheck }
 
-pub fn describe(exercise: Exercise, answer: exact.Answer) -> Text {
+pub fn describe(exercise: Exercise, checked: Recheck) -> Text {
   name = printf.replace_control_chars(exercise.row.name)
   heading = "{name} ({exercise.alternative.word}, alpha {exercise.row.alpha})"
-  lines = [exact_line("new answer", answer, exercise.alpha)]
-  "{heading}\n{unicode.format_table(lines, [])}"
+  verdict = if checked.is_changed() { "CHANGED" } else { "the conclusion stands" }
+  lines = [
+    estimate_line("old key", 2 * checked.key.total, checked.key.estimate),
+    exact_line("new answer", checked.answer, exercise.alpha),
+  ]
+  "{heading}: {verdict}\n{unicode.format_table(lines, [])}"
+}
+
+pub fn summary(changed_names: [Text], exercise_count: Int) -> Text {
+  var text =
+    "Changed: {changed_names.size} of {exercise_count.with_noun("exercise", "exercises")}\n"
+  for name in changed_names { text.add("  {printf.replace_control_chars(name)}\n") }
+  text
+}
+
+fn estimate_line(label: Str, doubled_total: Int, estimate: Estimate) -> List<Text> {
+  line(label, doubled_total, estimate.p.to_fixed(4), estimate.is_significant)
 }
 
 fn exact_line(label: Str, answer: exact.Answer, alpha: Fraction) -> List<Text> {

@@ -1,0 +1,1 @@
+# files: legacy/answer_key.py
