@@ -12,4 +12,8 @@ pub port Generator {
   // Takes an exercise's cells as they're written, so that the generator reads them in its own way.
   answer(first: Str, second: Str, alternative: Str, alpha: Str) readonly -> Key
     fails glue.LibraryError
+
+  // Uses the generator's bell curve on a total that was ranked elsewhere.
+  bell_curve(total: F64, mean: F64, variance: F64, alternative: Str, alpha: Str) readonly
+    -> Estimate fails glue.LibraryError
 }

@@ -48,7 +48,7 @@ fn run(options: Options) {
   for exercise in all {
     checked = check_exercise(exercise)
     print("{report.describe(exercise, checked)}\n")
-    if checked.is_changed() { changed_names.push(exercise.row.name) }
+    if checked.change is not none { changed_names.push(exercise.row.name) }
   }
 
   print(report.summary(changed_names, all.size))

@@ -1,6 +1,6 @@
 // These tests run the real main on a simulated machine.
 import server/scenarios { CommandResult, run_command, start_command }
-import ./generator { Generator, Key }
+import ./generator { Estimate, Generator, Key }
 import ./helpers { exercise }
 
 const header = "name,first,second,alternative,alpha\n"
@@ -12,9 +12,11 @@ fn with_tool(scene: fn()) {
 
 test "exercises come from a file or from standard input" with scenarios {
   expected = """
-    Quiz (less, alpha 0.05): CHANGED
-      old key     rank total 18  significant      p = 0.0142
-      new answer  rank total 22  not significant  p = 50/462 = 0.1082
+    Quiz (less, alpha 0.05): CHANGED by ties
+      old key            rank total 18  significant      p = 0.0142
+      shared ranks only  rank total 22  not significant  p = 0.0609
+      exact count only   rank total 18  significant      p = 7/462 = 0.0152
+      new answer         rank total 22  not significant  p = 50/462 = 0.1082
 
     Changed: 1 of 1 exercise
       Quiz
@@ -65,6 +67,17 @@ BrokenGenerator is Generator {
   fn answer(self, _first: Str, _second: Str, _alternative: Str, _alpha: Str) -> Key
       fails glue.LibraryError {
     fail glue.LibraryError { message: "division by zero" }
+  }
+
+  fn bell_curve(
+    self,
+    _total: F64,
+    _mean: F64,
+    _variance: F64,
+    _alternative: Str,
+    _alpha: Str,
+  ) -> Estimate fails glue.LibraryError {
+    panic("there's no key to explain")
   }
 }
 

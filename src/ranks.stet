@@ -52,6 +52,38 @@ pub fn Ranking.in_input_order(first: [Fraction], second: [Fraction]) -> Ranking 
   }
 }
 
+// The average rank total over all groups of the first sample's size, not doubled.
+pub fn Ranking.mean(self) -> F64 { F64(@first_size * (@ranks.size + 1)) / 2 }
+
+// The variance of those totals, which ties make smaller.
+pub fn Ranking.variance(self) -> F64 {
+  require @ranks.size >= 2
+
+  size = @ranks.size
+  doubled_squares = @ranks.sum(rank => (rank - (size + 1)).pow(2))
+  F64(@first_size * (size - @first_size)) * F64(doubled_squares) / F64(4 * size * (size - 1))
+}
+
+pub spec fn are_distinct(pool: [Fraction]) -> Bool {
+  every later in 0..pool.size, earlier in 0..later {
+    pool[earlier].less(pool[later]) or pool[later].less(pool[earlier])
+  }
+}
+
+pub fn has_ties(pool: [Fraction]) -> Bool {
+  claim result == not are_distinct(pool)
+
+  for at, value in pool {
+    invariant are_distinct(pool[..at])
+
+    if pool[..at].any(other => not other.is_below(value) and not value.is_below(other)) {
+      return true
+    }
+  }
+
+  false
+}
+
 // **Tied values share a rank, and a larger value has a larger rank.**
 pub proof fn ranks_follow_values(a: Fraction, b: Fraction, pool: [Fraction]) {
   require pool.has(a), pool.has(b)

@@ -20,3 +20,11 @@ test "input order gives the first sample the lower rank in a tie" {
   expect Ranking.in_input_order(numbers("7 2"), numbers("2 7 1"))
     == Ranking { ranks: [2, 4, 6, 8, 10], first_size: 2, first_total: 12 }
 }
+
+test "the variance has the textbook correction for ties" (first: Scores, second: Scores) {
+  pool = first + second
+  size = F64(pool.size)
+  tie_term = F64(pool.sum(score => pool.count(other => other == score).pow(2) - 1))
+  expected = F64(first.size * second.size) / 12 * (size + 1 - tie_term / (size * (size - 1)))
+  expect (Ranking.shared(values(first), values(second)).variance() - expected).abs() < 1e-9
+}

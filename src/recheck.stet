@@ -1,21 +1,104 @@
-// Compares an exercise's old key with the new answer.
+// Compares an exercise's old key with the new answer, and finds the cause if their conclusions
+// differ.
 import ./exact
 import ./exercises { Exercise }
-import ./generator { Generator, Key }
-import ./ranks { Ranking }
+import ./generator { Estimate, Generator, Key }
+import ./ranks { Ranking, are_distinct }
 
-pub data Recheck { key: Key, answer: exact.Answer }
+pub data Recheck { key: Key, answer: exact.Answer, change: Change? }
+
+// An exercise with no ties has only one possible cause, and so needs no trials.
+pub data Change { cause: Cause, trials: Trials? }
+
+// The exercise solved twice more, each time with just one of the generator's two faults fixed.
+pub data Trials {
+  ties_fixed: Estimate,               // shared ranks, and the bell curve
+  approximation_fixed: exact.Answer,  // ranks in input order, and exact counting
+}
+
+// With `either`, each fix is enough alone. With `both`, neither is.
+pub type Cause = ties | approximation | either | both
+
+table cause_of(is_ties_fix_enough: Bool, is_approximation_fix_enough: Bool) -> Cause {
+  true  | false => :ties
+  false | true  => :approximation
+  true  | true  => :either
+  false | false => :both
+}
 
 // The generator's rank total isn't the one that ranking in input order gives.
 pub data WrongTotal { given: Int, expected: Int }
 
 pub fn Recheck.of_exercise(exercise: Exercise) -> Recheck {
+  // **An exercise is changed exactly when the two conclusions differ.**
+  claim if succeeds {
+    (result.change is not none)
+      == (result.key.estimate.is_significant != result.answer.is_significant)
+  }
+
+  // **Ties are never blamed in an exercise that has none.**
+  claim if succeeds
+      and result.change is some(change)
+      and are_distinct(exercise.first + exercise.second) {
+    change.cause == :approximation
+  }
+
+  // **With ties, a cause is named alone only if its fix, and not the other, changes the
+  // conclusion.**
+  claim if succeeds
+      and result.change is some(change)
+      and not are_distinct(exercise.first + exercise.second) {
+    change.trials is some(trials) and is_supported(change.cause, trials, result.key)
+  }
+
   key = old_key(exercise)
   ranking = Ranking.shared(exercise.first, exercise.second)
-  Recheck { key, answer: exact.answer(ranking, exercise.alternative, exercise.alpha) }
+  answer = exact.answer(ranking, exercise.alternative, exercise.alpha)
+  if key.estimate.is_significant == answer.is_significant {
+    return Recheck { key, answer, change: none }
+  }
+
+  if not ranks.has_ties(exercise.first + exercise.second) {
+    return Recheck { key, answer, change: Change { cause: :approximation, trials: none } }
+  }
+
+  trials = run_trials(exercise, ranking)
+  cause = cause_of(
+    trials.ties_fixed.is_significant == answer.is_significant,
+    trials.approximation_fixed.is_significant == answer.is_significant,
+  )
+  Recheck { key, answer, change: Change { cause, trials } }
 }
 
-pub fn Recheck.is_changed(self) -> Bool { @key.estimate.is_significant != @answer.is_significant }
+spec fn is_supported(cause: Cause, trials: Trials, key: Key) -> Bool {
+  ties_matter = trials.ties_fixed.is_significant != key.estimate.is_significant
+  approximation_matters = trials.approximation_fixed.is_significant != key.estimate.is_significant
+  ties_matter == (cause is :ties | :either)
+    and approximation_matters == (cause is :approximation | :either)
+}
+
+fn run_trials(exercise: Exercise, shared_ranks: Ranking) -> Trials {
+  by_order = Ranking.in_input_order(exercise.first, exercise.second)
+  Trials {
+    ties_fixed: bell_curve(exercise, shared_ranks),
+    approximation_fixed: exact.answer(by_order, exercise.alternative, exercise.alpha),
+  }
+}
+
+fn bell_curve(exercise: Exercise, ranking: Ranking) -> Estimate {
+  // If all the values are equal there's no curve, since every group has the observed total.
+  variance = ranking.variance()
+  if variance == 0 { return Estimate { p: 1, is_significant: false } }
+
+  total = F64(ranking.first_total) / 2
+  Generator.bell_curve(
+    total,
+    ranking.mean(),
+    variance,
+    exercise.row.alternative,
+    exercise.row.alpha,
+  )
+}
 
 fn old_key(exercise: Exercise) -> Key {
   row = exercise.row

@@ -1,5 +1,4 @@
 import ./exact { Alternative }
-import ./generator { Estimate }
 import ./helpers { Scores, exercise, written }
 
 test "the key comes from the real generator" {
@@ -30,4 +29,26 @@ test "a key with another rank total is refused" {
     given: 7,
     expected: 6,
   }
+}
+
+fn cause_in(first: Str, second: Str, alternative: Alternative) -> Cause? {
+  Recheck.of_exercise(exercise(first, second, alternative)).change?.cause
+}
+
+test "each cause is found" {
+  expect cause_in("1 2 3", "4 5 6", :less) is none
+  expect cause_in("1 2 3", "4 5 6", :two_sided) == :approximation
+  expect cause_in("9 8 8", "7 1 4 4", :two_sided) == :approximation
+  expect cause_in("6 3 5 6 7", "9 6 7 6 6 7", :less) == :ties
+  expect cause_in("5 4 5 7", "7 5 9 7", :two_sided) == :either
+  expect cause_in("6 7 9 6 9 4", "5 5 5", :greater) == :both
+}
+
+test "a key that finds a difference between equal values is blamed on ties" {
+  expect cause_in("5 5 5 5", "5 5 5 5", :less) == :ties
+}
+
+test "with no ties, fixing them gives the old key" (alternative: Alternative) {
+  untied = exercise("3 9 4", "1 8 2 7 5", alternative)
+  expect bell_curve(untied, Ranking.shared(untied.first, untied.second)) == old_key(untied).estimate
 }

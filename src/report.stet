@@ -5,17 +5,33 @@ import ./exact
 import ./exercises { Exercise }
 import ./fractions { Fraction }
 import ./generator { Estimate }
-import ./recheck { Recheck }
+import ./recheck { Cause, Recheck }
 
 pub fn describe(exercise: Exercise, checked: Recheck) -> Text {
   name = printf.replace_control_chars(exercise.row.name)
   heading = "{name} ({exercise.alternative.word}, alpha {exercise.row.alpha})"
-  verdict = if checked.is_changed() { "CHANGED" } else { "the conclusion stands" }
-  lines = [
-    estimate_line("old key", 2 * checked.key.total, checked.key.estimate),
-    exact_line("new answer", checked.answer, exercise.alpha),
-  ]
+  verdict = if checked.change is some(change) {
+    "CHANGED by {blame(change.cause)}"
+  } else {
+    "the conclusion stands"
+  }
+
+  var lines = List<List<Text>>()
+  lines.push(estimate_line("old key", 2 * checked.key.total, checked.key.estimate))
+  if checked.change is some(change) and change.trials is some(trials) {
+    lines.push(estimate_line("shared ranks only", checked.answer.doubled_total, trials.ties_fixed))
+    lines.push(exact_line("exact count only", trials.approximation_fixed, exercise.alpha))
+  }
+
+  lines.push(exact_line("new answer", checked.answer, exercise.alpha))
   "{heading}: {verdict}\n{unicode.format_table(lines, [])}"
+}
+
+table blame(cause: Cause) -> Str {
+  :ties          => "ties"
+  :approximation => "the approximation"
+  :either        => "ties or the approximation, either alone"
+  :both          => "ties and the approximation together"
 }
 
 pub fn summary(changed_names: [Text], exercise_count: Int) -> Text {
