@@ -36,7 +36,7 @@ table blame(cause: Cause) -> Str {
 
 pub fn summary(changed_names: [Text], exercise_count: Int) -> Text {
   var text =
-    "Changed: {changed_names.size} of {exercise_count.with_noun("exercise", "exercises")}\n"
+    "Changed: {changed_names.size.with_commas()} of {exercise_count.with_noun("exercise")}\n"
   for name in changed_names { text.add("  {printf.replace_control_chars(name)}\n") }
   text
 }
