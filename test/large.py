@@ -1,0 +1,21 @@
+#!/usr/bin/env python3
+"""Runs the built program on samples that are too large to list every group of."""
+import os
+import re
+import subprocess
+from math import comb
+
+
+def exact_p(first, second, alternative):
+    row = f"large,{' '.join(map(str, first))},{' '.join(map(str, second))},{alternative},0.05"
+    text = f"name,first,second,alternative,alpha\n{row}\n"
+    report = subprocess.run([os.environ["PROGRAM"]], input=text, check=True, capture_output=True, text=True).stdout
+    return tuple(map(int, re.search(r"new answer.* p = (\d+)/(\d+)", report).groups()))
+
+
+assert exact_p(range(100), range(100, 200), "two-sided") == (2, comb(200, 100))
+assert exact_p(range(3, 1003), range(3), "greater") == (1, comb(1003, 3))
+
+# With only two values, the test is Fisher's exact test, which has a formula.
+fisher = sum(comb(105, ones) * comb(95, 100 - ones) for ones in range(60, 101))
+assert exact_p([1] * 60 + [0] * 40, [1] * 45 + [0] * 55, "greater") == (fisher, comb(200, 100))
