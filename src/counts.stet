@@ -22,6 +22,20 @@ pub spec fn choose(pool_size: Int, size: Int) -> Int {
   choose(pool_size - 1, size) + choose(pool_size - 1, size - 1)
 }
 
+spec fn factorial(n: Int) -> Int {
+  if n <= 0 { 1 } else { n * factorial(n - 1) }
+}
+
+// Pascal's triangle agrees with the textbook's n! / (k! (n - k)!).
+pub proof fn choose_matches_factorials(n: Int, k: Int) {
+  require 0 <= k <= n
+
+  claim choose(n, k) * factorial(k) * factorial(n - k) == factorial(n)
+
+  if k > 0 { choose_matches_factorials(n - 1, k - 1) }
+  if k < n { choose_matches_factorials(n - 1, k) }
+}
+
 pub spec fn count_at(counts: [Nat], total: Int) -> Int {
   if 0 <= total < counts.size { counts[total].value() } else { 0 }
 }

@@ -30,6 +30,14 @@ table cause_of(is_ties_fix_enough: Bool, is_approximation_fix_enough: Bool) -> C
 pub data WrongTotal { given: Int, expected: Int }
 
 pub fn Recheck.of_exercise(exercise: Exercise) -> Recheck {
+  claim if succeeds {
+    result.answer == exact.answer(
+      Ranking.shared(exercise.first, exercise.second),
+      exercise.alternative,
+      exercise.alpha,
+    )
+  }
+
   // **An exercise is changed exactly when the two conclusions differ.**
   claim if succeeds {
     (result.change is not none)
