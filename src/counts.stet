@@ -117,12 +117,9 @@ fn add_shifted(edit row: List<Nat>, smaller: [Nat], rank: Int) {
 
   row.grow_to(smaller.size + rank, Nat.zero())
   for total, count in smaller {
-    invariant row.size == max(old row.size, smaller.size + rank)
     invariant every at: Int {
       count_at(row, at) == count_at(old row, at) + count_at(smaller[..total], at - rank)
     }
-
-    invariant sum_of(row) == sum_of(old row) + sum_of(smaller[..total])
 
     if not count.is_zero() { row[total + rank] = row[total + rank].add(count) }
   }
@@ -152,7 +149,6 @@ proof fn reversed_row(row: [Nat], ranks: [Int], size: Int) {
 
   claim every total: Int { count_at(row.reversed(), total) == ways(ranks, size, total) } by {
     ways_mirror(ranks, size, total)
-    prove count_at(row.reversed(), total) == count_at(row, ranks.sum() - total)
   }
 
   claim sum_of(row.reversed()) == choose(ranks.size, size) by { choose_mirror(ranks.size, size) }

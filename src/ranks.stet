@@ -74,8 +74,6 @@ pub fn has_ties(pool: [Fraction]) -> Bool {
   claim result == not are_distinct(pool)
 
   for at, value in pool {
-    invariant are_distinct(pool[..at])
-
     if pool[..at].any(other => not other.is_below(value) and not value.is_below(other)) {
       return true
     }
@@ -107,7 +105,6 @@ pub proof fn order_is_ignored(
   reordered = first_reordered + second_reordered
   prove is_permutation(pool, reordered)
   prove every value in reordered { doubled_rank(value, pool) == doubled_rank(value, reordered) }
-  permutation_map(pool, reordered, value => doubled_rank(value, pool))
   prove reordered.map(value => doubled_rank(value, pool)) == doubled_ranks(reordered)
   prove is_permutation(doubled_ranks(pool), doubled_ranks(reordered))
   permutation_sum(first, first_reordered, value => doubled_rank(value, pool))
