@@ -15,3 +15,12 @@
 5. An exercise is reported as changed exactly when its key and the new answer reach different conclusions.
 6. Ties are never blamed in an exercise that has none, and a cause is named alone only if fixing it alone changes the conclusion.
 7. The key that's shown is the one that her own generator gives.
+
+## Other rules
+- Values are compared as exact decimals, so 2, 2.0 and 20e-1 tie. An exponent may be from -999 to 999.
+- An exercise needs a name, at least one value in each sample, and an alpha above 0 and below 1. Names may repeat.
+- The first mistake in the file is reported with its line, and then no exercise is solved.
+- Columns may come in any order. Other columns, blank rows and spaces around a cell are ignored.
+- An exact p-value's fraction isn't reduced. Its decimal has four places, or more if four would show 0 or cross alpha. A bell curve's p-value always has four, as the generator prints it.
+- If every value in an exercise is equal, the "shared ranks only" trial has no bell curve, and its p-value is 1.
+- If the generator fails, or gives a rank total that input order doesn't, the report stops at that exercise.
