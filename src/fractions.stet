@@ -23,6 +23,12 @@ pub fn Fraction.is_below(self, other: Fraction) -> Bool {
   @numerator.mul(other.denominator).compare(other.numerator.mul(@denominator)) < 0
 }
 
+pub proof fn order_is_transitive(a: Fraction, b: Fraction, c: Fraction) {
+  claim if not b.less(a) and not c.less(b) {
+    not c.less(a) and a.less(c) == (a.less(b) or b.less(c))
+  }
+}
+
 fn power_of_ten(exponent: Size) -> Integer { Integer.from_int(10).pow(exponent) }
 
 // An exponent has at most three digits, so that a short word can't stand for a number that fills

@@ -1,5 +1,7 @@
 // Ranks the values of two samples together. Tied values share the average of their places, which
 // may end in a half, so every rank and total in this program is doubled to keep it whole.
+part proofs/ranks
+
 import ./fractions { Fraction }
 
 // All that the test needs to know about two samples.
@@ -41,9 +43,32 @@ pub fn Ranking.shared(first: [Fraction], second: [Fraction]) -> Ranking {
   Ranking { ranks: ranks.sorted(), first_size: first.size, first_total: ranks[..first.size].sum() }
 }
 
+// Whether the value at `a` is ranked before the one at `b`, when ties are broken by input order.
+pub spec fn comes_before(pool: [Fraction], a: Int, b: Int) -> Bool {
+  0 <= a < pool.size
+    and 0 <= b < pool.size
+    and (pool[a].less(pool[b]) or (a < b and not pool[b].less(pool[a])))
+}
+
+// The rank in input order of the value at `at`. It isn't doubled.
+pub spec fn place(pool: [Fraction], at: Int) -> Int {
+  range_list(0, pool.size).count(other => comes_before(pool, other, at)) + 1
+}
+
+// The first sample's rank total in input order. It isn't doubled.
+pub spec fn input_order_total(first: [Fraction], second: [Fraction]) -> Int {
+  range_list(0, first.size).sum(at => place(first + second, at))
+}
+
 // Ranks as the old generator does. The first sample is listed first, so it takes the lower rank in
 // each tie with the second.
 pub fn Ranking.in_input_order(first: [Fraction], second: [Fraction]) -> Ranking {
+  claim result.first_size == first.size
+  claim result.first_total == 2 * input_order_total(first, second)
+  claim result.ranks.size == first.size + second.size
+  claim every at, rank in result.ranks { rank == 2 * (at + 1) }
+
+  proof total_from_wins(first, second)
   wins = first.sum(value => second.count(other => other.is_below(value)))
   Ranking {
     ranks: List.filled_by(first.size + second.size, at => 2 * (at + 1)),
@@ -118,4 +143,20 @@ pub proof fn order_is_ignored(
   after = Ranking.shared(first_reordered, second_reordered).ranks
   prove is_permutation(before, after)
   permutation_sorted(before, after, (a, b) => a < b)
+}
+
+// **Input order gives each value a rank of its own, from 1 up. The smaller of two values has the
+// lower one, and so does the earlier of two that tie.**
+pub proof fn places_follow_input_order(pool: [Fraction], earlier: Int, later: Int) {
+  require 0 <= earlier < later < pool.size
+
+  claim 1 <= place(pool, earlier) <= pool.size and 1 <= place(pool, later) <= pool.size
+  claim place(pool, earlier) != place(pool, later)
+  claim (place(pool, later) < place(pool, earlier)) == pool[later].less(pool[earlier])
+
+  if comes_before(pool, earlier, later) {
+    place_is_lower(pool, earlier, later)
+  } else {
+    place_is_lower(pool, later, earlier)
+  }
 }

@@ -21,6 +21,17 @@ test "input order gives the first sample the lower rank in a tie" {
     == Ranking { ranks: [2, 4, 6, 8, 10], first_size: 2, first_total: 12 }
 }
 
+test "input order ranks as a stable sort does" (first: Scores, second: Scores) {
+  pool = first + second
+  positions = List.filled_by(pool.size, at => at).sorted_by(at => pool[at])
+  var total = 0
+  for index, position in positions {
+    if position < first.size { total += index + 1 }
+  }
+
+  expect Ranking.in_input_order(values(first), values(second)).first_total == 2 * total
+}
+
 test "the variance has the textbook correction for ties" (first: Scores, second: Scores) {
   pool = first + second
   size = F64(pool.size)
