@@ -87,3 +87,57 @@ test "a generator that fails is reported with its exercise" with Generator = Bro
     message: "a: the old generator failed: division by zero",
   }
 }
+
+// Gives these answers for the exercise whose alpha is 0.05, and the right key for "1,2,less,0.1".
+type ScriptedGenerator { key: Key, trial: Estimate? }
+
+ScriptedGenerator is Generator {
+  fn answer(self, _first: Str, _second: Str, _alternative: Str, alpha: Str) -> Key
+      fails glue.LibraryError {
+    if alpha == "0.05" { return @key }
+    Key { total: 1, estimate: Estimate { p: 0.1587, is_significant: false } }
+  }
+
+  fn bell_curve(
+    self,
+    _total: F64,
+    _mean: F64,
+    _variance: F64,
+    _alternative: Str,
+    _alpha: Str,
+  ) -> Estimate fails glue.LibraryError {
+    @trial else fail glue.LibraryError { message: "math domain error" }
+  }
+}
+
+const quiz_key = Key { total: 18, estimate: Estimate { p: 0.0142, is_significant: true } }
+
+// The exercise before the quiz is reported in full. Nothing follows it, not even the summary.
+fn expect_stop_at_quiz(problem: Str) {
+  input = header + "Before,1,2,less,0.1\nQuiz,6 3 5 6 7,9 6 7 6 6 7,less,0.05\nAfter,1,2,less,0.1\n"
+  stdout = """
+    Before (less, alpha 0.1): the conclusion stands
+      old key     rank total 1  not significant  p = 0.1587
+      new answer  rank total 1  not significant  p = 1/2 = 0.5000
+
+
+    """
+  stderr = "recheck: Quiz: the old generator {problem}\n"
+  with_tool(() => {
+    expect run_command("", input: input) == CommandResult { exit_code: 3, stdout, stderr }
+  })
+}
+
+test "a generator that fails in a trial stops the report there" with scenarios {
+  with Generator = ScriptedGenerator { key: quiz_key, trial: none } {
+    expect_stop_at_quiz("failed: math domain error")
+  }
+}
+
+test "a wrong rank total stops the report there" with scenarios {
+  // 22 is the total with shared ranks, and 26 is with ties broken the other way.
+  total = each(0, 17, 19, 22, 26)
+  with Generator = ScriptedGenerator { key: Key { ..quiz_key, total }, trial: none } {
+    expect_stop_at_quiz("gave the rank total {total}, and not 18")
+  }
+}
