@@ -8,12 +8,32 @@ pub data Estimate { p: Probability, is_significant: Bool }
 
 pub data Key { total: Size, estimate: Estimate }
 
+// What the Python returns, before any check. Narrower types here would turn a number that's out of
+// range into a panic, with nothing to tell the teacher.
+pub data RawEstimate { p: F64, is_significant: Bool }
+pub data RawKey { total: Int, estimate: RawEstimate }
+
+// The generator's p-value isn't a number from 0 to 1.
+pub data WrongPValue { given: F64 }
+
+pub fn RawEstimate.checked(self) -> Estimate {
+  claim succeeds == (0 <= @p <= 1)
+  claim if succeeds { result.is_copy_of(self) }
+
+  if not 0 <= @p <= 1 { fail WrongPValue { given: @p } }
+  Estimate { p: @p, is_significant: @is_significant }
+}
+
+pub spec fn Estimate.is_copy_of(self, raw: RawEstimate) -> Bool {
+  identical(@p, raw.p) and @is_significant == raw.is_significant
+}
+
 pub port Generator {
   // Takes an exercise's cells as they're written, so that the generator reads them in its own way.
-  answer(first: Str, second: Str, alternative: Str, alpha: Str) readonly -> Key
+  answer(first: Str, second: Str, alternative: Str, alpha: Str) readonly -> RawKey
     fails glue.LibraryError
 
   // Uses the generator's bell curve on a total that was ranked elsewhere.
   bell_curve(total: F64, mean: F64, variance: F64, alternative: Str, alpha: Str) readonly
-    -> Estimate fails glue.LibraryError
+    -> RawEstimate fails glue.LibraryError
 }

@@ -6,6 +6,7 @@ import glue
 import io
 import system
 import ./exercises { Exercise }
+import ./generator
 import ./recheck { Recheck }
 import ./report
 
@@ -36,6 +37,7 @@ fn check_exercise(exercise: Exercise) -> Recheck {
     problem = match e {
       glue.LibraryError(error) => "failed: {error.message}"
       recheck.WrongTotal(total) => "gave the rank total {total.given}, and not {total.expected}"
+      generator.WrongPValue(p) => "gave the p-value {p.given}, which isn't from 0 to 1"
     }
 
     fail Failure { exit_code: 3, message: "{exercise.row.name}: the old generator {problem}" }

@@ -1,6 +1,6 @@
 // These tests run the real main on a simulated machine.
 import server/scenarios { CommandResult, run_command, start_command }
-import ./generator { Estimate, Generator, Key }
+import ./generator { RawEstimate, Generator, RawKey }
 import ./helpers { exercise }
 
 const header = "name,first,second,alternative,alpha\n"
@@ -64,7 +64,7 @@ test "lost output exits with 3" with scenarios {
 type BrokenGenerator {}
 
 BrokenGenerator is Generator {
-  fn answer(self, _first: Str, _second: Str, _alternative: Str, _alpha: Str) -> Key
+  fn answer(self, _first: Str, _second: Str, _alternative: Str, _alpha: Str) -> RawKey
       fails glue.LibraryError {
     fail glue.LibraryError { message: "division by zero" }
   }
@@ -76,7 +76,7 @@ BrokenGenerator is Generator {
     _variance: F64,
     _alternative: Str,
     _alpha: Str,
-  ) -> Estimate fails glue.LibraryError {
+  ) -> RawEstimate fails glue.LibraryError {
     panic("there's no key to explain")
   }
 }
@@ -89,13 +89,13 @@ test "a generator that fails is reported with its exercise" with Generator = Bro
 }
 
 // Gives these answers for the exercise whose alpha is 0.05, and the right key for "1,2,less,0.1".
-type ScriptedGenerator { key: Key, trial: Estimate? }
+type ScriptedGenerator { key: RawKey, trial: RawEstimate? }
 
 ScriptedGenerator is Generator {
-  fn answer(self, _first: Str, _second: Str, _alternative: Str, alpha: Str) -> Key
+  fn answer(self, _first: Str, _second: Str, _alternative: Str, alpha: Str) -> RawKey
       fails glue.LibraryError {
     if alpha == "0.05" { return @key }
-    Key { total: 1, estimate: Estimate { p: 0.1587, is_significant: false } }
+    RawKey { total: 1, estimate: RawEstimate { p: 0.1587, is_significant: false } }
   }
 
   fn bell_curve(
@@ -105,12 +105,12 @@ ScriptedGenerator is Generator {
     _variance: F64,
     _alternative: Str,
     _alpha: Str,
-  ) -> Estimate fails glue.LibraryError {
+  ) -> RawEstimate fails glue.LibraryError {
     @trial else fail glue.LibraryError { message: "math domain error" }
   }
 }
 
-const quiz_key = Key { total: 18, estimate: Estimate { p: 0.0142, is_significant: true } }
+const quiz_key = RawKey { total: 18, estimate: RawEstimate { p: 0.0142, is_significant: true } }
 
 // The exercise before the quiz is reported in full. Nothing follows it, not even the summary.
 fn expect_stop_at_quiz(problem: Str) {
@@ -137,7 +137,33 @@ test "a generator that fails in a trial stops the report there" with scenarios {
 test "a wrong rank total stops the report there" with scenarios {
   // 22 is the total with shared ranks, and 26 is with ties broken the other way.
   total = each(0, 17, 19, 22, 26)
-  with Generator = ScriptedGenerator { key: Key { ..quiz_key, total }, trial: none } {
+  with Generator = ScriptedGenerator { key: RawKey { ..quiz_key, total }, trial: none } {
     expect_stop_at_quiz("gave the rank total {total}, and not 18")
+  }
+}
+
+// Each is a p-value, and how the message shows it.
+fn each_wrong_p_value() -> (F64, Text) {
+  each(
+    (-0.0001, "-0.0001"),
+    (1 + F64.epsilon(), "1.0000000000000002"),
+    (F64.infinity(), "Infinity"),
+    (F64.nan(), "NaN"),
+  )
+}
+
+test "a key whose p-value isn't from 0 to 1 stops the report there" with scenarios {
+  (p, shown) = each_wrong_p_value()
+  key = RawKey { total: 18, estimate: RawEstimate { p, is_significant: false } }
+  with Generator = ScriptedGenerator { key, trial: none } {
+    expect_stop_at_quiz("gave the p-value {shown}, which isn't from 0 to 1")
+  }
+}
+
+test "a trial whose p-value isn't from 0 to 1 stops the report there" with scenarios {
+  (p, shown) = each_wrong_p_value()
+  trial = RawEstimate { p, is_significant: false }
+  with Generator = ScriptedGenerator { key: quiz_key, trial } {
+    expect_stop_at_quiz("gave the p-value {shown}, which isn't from 0 to 1")
   }
 }

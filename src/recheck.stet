@@ -105,18 +105,16 @@ fn bell_curve(exercise: Exercise, ranking: Ranking) -> Estimate {
     variance,
     exercise.row.alternative,
     exercise.row.alpha,
-  )
+  ).checked()
 }
 
 fn old_key(exercise: Exercise) -> Key {
   row = exercise.row
-  key = Generator.answer(row.first, row.second, row.alternative, row.alpha)
+  given = Generator.answer(row.first, row.second, row.alternative, row.alpha)
 
   // A generator that ranked in some other way would have its own mistake blamed on ties.
-  by_order = Ranking.in_input_order(exercise.first, exercise.second)
-  if 2 * key.total != by_order.first_total {
-    fail WrongTotal { given: key.total, expected: by_order.first_total / 2 }
-  }
+  total = Ranking.in_input_order(exercise.first, exercise.second).first_total / 2
+  if given.total != total { fail WrongTotal { given: given.total, expected: total } }
 
-  key
+  Key { total, estimate: given.estimate.checked() }
 }

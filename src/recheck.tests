@@ -1,4 +1,5 @@
 import ./exact { Alternative }
+import ./generator { RawEstimate, RawKey }
 import ./helpers { Scores, exercise, written }
 
 test "the key comes from the real generator" {
@@ -20,15 +21,25 @@ test "the generator reads unusual numbers as we do" {
 }
 
 test "a key with another rank total is refused" {
-  Generator.answer.answer_next(Key {
+  Generator.answer.answer_next(RawKey {
     total: 7,
-    estimate: Estimate { p: 0.5, is_significant: false },
+    estimate: RawEstimate { p: 0.5, is_significant: false },
   })
 
   expect Recheck.of_exercise(exercise("1 2 3", "4 5 6", :less)) fails WrongTotal {
     given: 7,
     expected: 6,
   }
+}
+
+test "a key's p-value may be exactly 0 or 1" {
+  p = each(0.0, 1.0)
+  Generator.answer.answer_next(RawKey {
+    total: 1,
+    estimate: RawEstimate { p, is_significant: true },
+  })
+
+  expect old_key(exercise("1", "2", :less)).estimate == Estimate { p, is_significant: true }
 }
 
 fn cause_in(first: Str, second: Str, alternative: Alternative) -> Cause? {
