@@ -28,6 +28,8 @@ pub spec fn Estimate.is_copy_of(self, raw: RawEstimate) -> Bool {
   identical(@p, raw.p) and @is_significant == raw.is_significant
 }
 
+// A call panics if the Python exits, or returns a value of another type, so make it inside
+// `tasks.isolated`.
 pub port Generator {
   // Takes an exercise's cells as they're written, so that the generator reads them in its own way.
   answer(first: Str, second: Str, alternative: Str, alpha: Str) readonly -> RawKey

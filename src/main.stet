@@ -5,6 +5,7 @@ import cli
 import glue
 import io
 import system
+import tasks
 import ./exercises { Exercise }
 import ./generator
 import ./recheck { Recheck }
@@ -36,6 +37,7 @@ fn check_exercise(exercise: Exercise) -> Recheck {
   Recheck.of_exercise(exercise) catch e {
     problem = match e {
       glue.LibraryError(error) => "failed: {error.message}"
+      tasks.StopReport(_) => "crashed, or gave an answer of the wrong type"
       recheck.WrongTotal(total) => "gave the rank total {total.given}, and not {total.expected}"
       generator.WrongPValue(p) => "gave the p-value {p.given}, which isn't from 0 to 1"
     }

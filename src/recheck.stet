@@ -1,5 +1,6 @@
 // Compares an exercise's old key with the new answer, and finds the cause if their conclusions
 // differ.
+import tasks
 import ./exact
 import ./exercises { Exercise }
 import ./generator { Estimate, Generator, Key }
@@ -99,18 +100,18 @@ fn bell_curve(exercise: Exercise, ranking: Ranking) -> Estimate {
   if variance == 0 { return Estimate { p: 1, is_significant: false } }
 
   total = F64(ranking.first_total) / 2
-  Generator.bell_curve(
-    total,
-    ranking.mean(),
-    variance,
-    exercise.row.alternative,
-    exercise.row.alpha,
-  ).checked()
+  mean = ranking.mean()
+  row = exercise.row
+  given = tasks.isolated(() => {
+    Generator.bell_curve(total, mean, variance, row.alternative, row.alpha)
+  })
+
+  given.checked()
 }
 
 fn old_key(exercise: Exercise) -> Key {
   row = exercise.row
-  given = Generator.answer(row.first, row.second, row.alternative, row.alpha)
+  given = tasks.isolated(() => Generator.answer(row.first, row.second, row.alternative, row.alpha))
 
   // A generator that ranked in some other way would have its own mistake blamed on ties.
   total = Ranking.in_input_order(exercise.first, exercise.second).first_total / 2
