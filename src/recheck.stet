@@ -2,9 +2,9 @@
 // differ.
 import tasks
 import ./exact
-import ./exercises { Exercise }
+import ./exercises { Exercise, Row }
 import ./generator { Estimate, Generator, Key }
-import ./ranks { Ranking, are_distinct }
+import ./ranks { Ranking, are_distinct, input_order_total }
 
 pub data Recheck { key: Key, answer: exact.Answer, change: Change? }
 
@@ -37,6 +37,21 @@ pub fn Recheck.of_exercise(exercise: Exercise) -> Recheck {
       exercise.alternative,
       exercise.alpha,
     )
+  }
+
+  // **The key is the one that the generator gave for this exercise's cells.**
+  claim Generator.answer.calls.size <= 1
+  claim if succeeds { is_generators_key(result.key, exercise.row) }
+
+  // **Its rank total is the one that input order gives, and only another total is refused.**
+  claim if succeeds {
+    result.key.total == input_order_total(exercise.first, exercise.second)
+  }
+
+  claim if fails WrongTotal(_) {
+    any Generator.answer returned given {
+      given.total != input_order_total(exercise.first, exercise.second)
+    }
   }
 
   // **An exercise is changed exactly when the two conclusions differ.**
@@ -77,6 +92,17 @@ pub fn Recheck.of_exercise(exercise: Exercise) -> Recheck {
     trials.approximation_fixed.is_significant == answer.is_significant,
   )
   Recheck { key, answer, change: Change { cause, trials } }
+}
+
+spec fn is_generators_key(key: Key, row: Row) -> Bool {
+  any Generator.answer(first, second, alternative, alpha) returned given {
+    first == row.first
+      and second == row.second
+      and alternative == row.alternative
+      and alpha == row.alpha
+      and key.total == given.total
+      and key.estimate.is_copy_of(given.estimate)
+  }
 }
 
 spec fn is_supported(cause: Cause, trials: Trials, key: Key) -> Bool {
