@@ -107,6 +107,16 @@ pub fn has_ties(pool: [Fraction]) -> Bool {
   false
 }
 
+pub spec fn are_all_tied(pool: [Fraction]) -> Bool {
+  every a in pool, b in pool { not a.less(b) }
+}
+
+pub fn has_one_value(pool: [Fraction]) -> Bool {
+  claim result == are_all_tied(pool)
+
+  pool.all(value => not pool.any(other => other.is_below(value)))
+}
+
 // **Tied values share a rank, and a larger value has a larger rank.**
 pub proof fn ranks_follow_values(a: Fraction, b: Fraction, pool: [Fraction]) {
   require pool.has(a), pool.has(b)

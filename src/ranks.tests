@@ -39,3 +39,13 @@ test "the variance has the textbook correction for ties" (first: Scores, second:
   expected = F64(first.size * second.size) / 12 * (size + 1 - tie_term / (size * (size - 1)))
   expect (Ranking.shared(values(first), values(second)).variance() - expected).abs() < 1e-9
 }
+
+test "only equal values have no variance" (first: Scores, second: Scores) {
+  variance = Ranking.shared(values(first), values(second)).variance()
+  expect (variance == 0) == has_one_value(values(first + second))
+}
+
+test "the mean is the first sample's share of all the ranks" (first: Scores, second: Scores) {
+  ranking = Ranking.shared(values(first), values(second))
+  expect 2 * ranking.mean() * F64(ranking.ranks.size) == F64(first.size * ranking.ranks.sum())
+}

@@ -4,7 +4,7 @@ import tasks
 import ./exact
 import ./exercises { Exercise, Row }
 import ./generator { Estimate, Generator, Key }
-import ./ranks { Ranking, are_distinct, input_order_total }
+import ./ranks { Ranking, are_all_tied, are_distinct, input_order_total }
 
 pub data Recheck { key: Key, answer: exact.Answer, change: Change? }
 
@@ -64,7 +64,7 @@ pub fn Recheck.of_exercise(exercise: Exercise) -> Recheck {
   claim if succeeds
       and result.change is some(change)
       and are_distinct(exercise.first + exercise.second) {
-    change.cause == :approximation
+    change.cause == :approximation and change.trials is none
   }
 
   // **With ties, a cause is named alone only if its fix, and not the other, changes the
@@ -73,6 +73,29 @@ pub fn Recheck.of_exercise(exercise: Exercise) -> Recheck {
       and result.change is some(change)
       and not are_distinct(exercise.first + exercise.second) {
     change.trials is some(trials) and is_supported(change.cause, trials, result.key)
+  }
+
+  // **"Exact count only" is the exact answer for ranks in input order.**
+  claim if succeeds and result.change is some(change) and change.trials is some(trials) {
+    trials.approximation_fixed == exact.answer(
+      Ranking.in_input_order(exercise.first, exercise.second),
+      exercise.alternative,
+      exercise.alpha,
+    )
+  }
+
+  // **"Shared ranks only" is the generator's bell curve for the shared ranks, if they have one.**
+  // - The formulas for their mean and variance are only tested.
+  claim if succeeds and result.change is some(change) and change.trials is some(trials) {
+    if are_all_tied(exercise.first + exercise.second) {
+      trials.ties_fixed.p == 1 and not trials.ties_fixed.is_significant
+    } else {
+      is_generators_estimate(
+        trials.ties_fixed,
+        Ranking.shared(exercise.first, exercise.second),
+        exercise.row,
+      )
+    }
   }
 
   key = old_key(exercise)
@@ -105,6 +128,17 @@ spec fn is_generators_key(key: Key, row: Row) -> Bool {
   }
 }
 
+spec fn is_generators_estimate(estimate: Estimate, ranking: Ranking, row: Row) -> Bool {
+  any Generator.bell_curve(total, mean, variance, alternative, alpha) returned given {
+    identical(total, F64(ranking.first_total) / 2)
+      and identical(mean, ranking.mean())
+      and identical(variance, ranking.variance())
+      and alternative == row.alternative
+      and alpha == row.alpha
+      and estimate.is_copy_of(given)
+  }
+}
+
 spec fn is_supported(cause: Cause, trials: Trials, key: Key) -> Bool {
   ties_matter = trials.ties_fixed.is_significant != key.estimate.is_significant
   approximation_matters = trials.approximation_fixed.is_significant != key.estimate.is_significant
@@ -122,11 +156,13 @@ fn run_trials(exercise: Exercise, shared_ranks: Ranking) -> Trials {
 
 fn bell_curve(exercise: Exercise, ranking: Ranking) -> Estimate {
   // If all the values are equal there's no curve, since every group has the observed total.
-  variance = ranking.variance()
-  if variance == 0 { return Estimate { p: 1, is_significant: false } }
+  if ranks.has_one_value(exercise.first + exercise.second) {
+    return Estimate { p: 1, is_significant: false }
+  }
 
   total = F64(ranking.first_total) / 2
   mean = ranking.mean()
+  variance = ranking.variance()
   row = exercise.row
   given = tasks.isolated(() => {
     Generator.bell_curve(total, mean, variance, row.alternative, row.alpha)
