@@ -1,6 +1,8 @@
 // Exact fractions of any size. Sample values, alpha and p-values are all kept as these, so nothing
 // is rounded until it's printed.
-import big { Integer }
+part proofs/fractions
+
+import big { Integer, Nat }
 import system
 
 // A fraction isn't kept in its lowest terms, so compare two by `is_below`, and not by `==`.
@@ -29,26 +31,93 @@ pub proof fn order_is_transitive(a: Fraction, b: Fraction, c: Fraction) {
   }
 }
 
-fn power_of_ten(exponent: Size) -> Integer { Integer.from_int(10).pow(exponent) }
+fn power_of_ten(exponent: Size) -> Integer {
+  claim result.value() == pow10(exponent) by { powers_of_ten_agree(exponent) }
+
+  Integer.from_int(10).pow(exponent)
+}
 
 // An exponent has at most three digits, so that a short word can't stand for a number that fills
 // the memory.
 type Exponent = Int where -999 <= it <= 999
 
+// The parts of a decimal number as it's written. Those of -1.50E+3 are -, 1, ., 50, E and +3.
+pub spec data Numeral {
+  sign: List<u8>,
+  whole: List<u8>,
+  point: List<u8>,
+  decimals: List<u8>,
+  letter: List<u8>,
+  exponent: List<u8>,
+}
+
+pub spec fn are_digits(text: [u8]) -> Bool {
+  every byte in text { '0' <= byte <= '9' }
+}
+
+pub spec fn Numeral.spells(self, text: [u8]) -> Bool {
+  has_exponent =
+    (@letter == "e" or @letter == "E") and parsed_int(@exponent) is some(n) and -999 <= n <= 999
+  text == @sign + @whole + @point + @decimals + @letter + @exponent
+    and (@sign == "" or @sign == "+" or @sign == "-")
+    and are_digits(@whole)
+    and are_digits(@decimals)
+    and @whole.size + @decimals.size > 0
+    and (@point == "." or (@point == "" and @decimals == ""))
+    and (has_exponent or (@letter == "" and @exponent == ""))
+}
+
+pub spec fn Numeral.stands_for(self, value: Fraction) -> Bool {
+  digits = value_of_digits(@whole + @decimals, 10)
+  exponent = parsed_int(@exponent) else 0
+  value.numerator.value() == (if @sign == "-" { -digits } else { digits }) * pow10(max(exponent, 0))
+    and value.denominator.value() == pow10(@decimals.size + max(-exponent, 0))
+}
+
+pub spec fn Fraction.is_written_as(self, text: [u8]) -> Bool {
+  opaque
+  any numeral: Numeral { numeral.spells(text) and numeral.stands_for(self) }
+}
+
 // Reads a decimal number, such as 12, -0.5, .25 or 1.5E-03.
 pub fn Fraction.read(text: Str) -> Fraction? {
-  lower = text.lower_ascii()
-  (mantissa, exponent_text) = lower.cut('e')
-  exponent = try Exponent.of(try (exponent_text else "0").to_int())
-  (whole, after_point) = mantissa.cut('.')
-  decimals = after_point else ""
-  if not decimals.bytes.all(byte => byte.is_digit()) { return none }
+  // **A number that's read is exactly the decimal that was written.**
+  claim if result is some(value) { value.is_written_as(text) }
 
-  digits = try Integer.parse_decimal("{whole}{decimals}", system.no_limit)
-  Fraction {
-    numerator: digits.mul(power_of_ten(max(exponent, 0))),
-    denominator: power_of_ten(decimals.size + max(-exponent, 0)),
+  // **Every decimal is accepted, however it's spelled.**
+  claim every numeral: Numeral {
+    if numeral.spells(text) { result is some(value) and numeral.stands_for(value) }
+  } by {
+    split_finds_numeral(numeral, text)
   }
+
+  parts = split(text)
+  exponent = try Exponent.of(try (parts.exponent else "0").to_int())
+  magnitude = try Nat.parse_decimal(parts.whole + parts.decimals, system.no_limit)
+  digits = Integer.from_sign_and_magnitude(parts.is_negative, magnitude)
+  number = Fraction {
+    numerator: digits.mul(power_of_ten(max(exponent, 0))),
+    denominator: power_of_ten(parts.decimals.size + max(-exponent, 0)),
+  }
+
+  prove numeral_in(text).spells(text)
+  prove numeral_in(text).stands_for(number)
+  number
+}
+
+data Parts { is_negative: Bool, whole: Str, decimals: Str, exponent: Str? }
+
+// Only cuts the text up. The parts may not be digits.
+fn split(text: Str) -> Parts {
+  claim result.is_negative == (numeral_in(text).sign == "-")
+  claim result.whole == numeral_in(text).whole and result.decimals == numeral_in(text).decimals
+  claim (result.exponent is none) == (numeral_in(text).letter == "")
+  claim (result.exponent else "") == numeral_in(text).exponent
+
+  unsigned = text.strip_prefix("-") else text.trim_prefix("+")
+  (mantissa, exponent) = unsigned.cut(if unsigned.has('E') { 'E' } else { 'e' })
+  (whole, decimals) = mantissa.cut('.')
+  Parts { is_negative: text.starts_with("-"), whole, decimals: decimals else "", exponent }
 }
 
 // Returns the nearest decimal with this many places. A half goes away from 0.

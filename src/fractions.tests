@@ -11,6 +11,7 @@ test "a number may be spelled in many ways" {
 test "anything else is refused" {
   expect Fraction.read(each("", ".", "-", "1,5", "1.2.3", ".-5", "--1", " 1", "1_0", "1/2")) is none
   expect Fraction.read(each("nan", "inf", "e5", "1e", "1e1.5", "1e1000", "0x10", "٣")) is none
+  expect Fraction.read(each("+", "+-1", "-+1", "++1", "1-", "1e1E1", "1E1e1", "1e-1000")) is none
 }
 
 test "numbers that a float can't tell apart stay apart" {
@@ -21,4 +22,17 @@ test "numbers that a float can't tell apart stay apart" {
 
 test "decimals are ordered as their digits say" (a: i32, b: i32) {
   expect number("{a}e-3").is_below(number("{b}.0e-3")) == (a < b)
+}
+
+type Zeros = Int where 0 <= it <= 3
+data Spelling { leading: Zeros, trailing: Zeros, point_at: u8, has_plus: Bool, is_upper: Bool }
+
+test "zeros, a moved point and an exponent leave a number alone" (n: i32, spelling: Spelling) {
+  digits = "0".repeat(spelling.leading) + "{Int(n).abs()}" + "0".repeat(spelling.trailing)
+  point_at = Int(spelling.point_at) % (digits.size + 1)
+  exponent = digits.size - point_at - spelling.trailing
+  sign = if n < 0 { "-" } else if spelling.has_plus { "+" } else { "" }
+  letter = if spelling.is_upper { "E" } else { "e" }
+  text = "{sign}{digits[..point_at]}.{digits[point_at..]}{letter}{exponent}"
+  expect is_same(number(text), Fraction(n, 1))
 }
