@@ -10,12 +10,23 @@ Row is csv.Csv
 
 pub type Sample = List<Fraction> where it.size > 0
 
-pub data Exercise {
-  row: Row,
-  first: Sample,
-  second: Sample,
-  alternative: Alternative,
-  alpha: Fraction,
+// The generator is given the row, and the new answer comes from the other fields.
+pub type Exercise {
+  pub readonly row: Row,
+  pub readonly first: Sample,
+  pub readonly second: Sample,
+  pub readonly alternative: Alternative,
+  pub readonly alpha: Fraction,
+}
+  // **An exercise holds exactly what its cells say.**
+  claim are_written_as(@first, @row.first.word_list())
+  claim are_written_as(@second, @row.second.word_list())
+  claim @alternative.word == @row.alternative
+  claim @alpha.is_written_as(@row.alpha)
+  claim 0 < @alpha.numerator.value() < @alpha.denominator.value()
+
+pub spec fn are_written_as(values: [Fraction], words: [List<u8>]) -> Bool {
+  values.size == words.size and every at, value in values { value.is_written_as(words[at]) }
 }
 
 pub data Mistake { message: Text }
@@ -63,6 +74,8 @@ fn read_exercise(take row: Row, line: Int) -> Exercise {
 }
 
 fn read_sample(cell: Str, column: Str, line: Int) -> Sample {
+  claim if succeeds { are_written_as(result, cell.word_list()) }
+
   var values = List<Fraction>()
   for word in cell.words() {
     value = Fraction.read(word)
@@ -75,6 +88,10 @@ fn read_sample(cell: Str, column: Str, line: Int) -> Sample {
 }
 
 fn read_alpha(cell: Str) -> Fraction? {
+  claim (result is not none)
+    == (Fraction.read(cell) is some(number)
+      and 0 < number.numerator.value() < number.denominator.value())
+
   alpha = try Fraction.read(cell)
   if Fraction(0, 1).is_below(alpha) and alpha.is_below(Fraction(1, 1)) { alpha } else { none }
 }
