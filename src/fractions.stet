@@ -122,6 +122,14 @@ fn split(text: Str) -> Parts {
 
 // Returns the nearest decimal with this many places. A half goes away from 0.
 pub fn Fraction.rounded(self, places: Size) -> Fraction {
+  claim result.denominator.value() == pow10(places)
+  claim big.is_rounded_quotient(
+    result.numerator.value(),
+    @numerator.value() * pow10(places),
+    @denominator.value(),
+    :half_up,
+  )
+
   scale = power_of_ten(places)
   units =
     @numerator.mul(scale).div_rounded(@denominator, :half_up) else panic("a denominator isn't 0")

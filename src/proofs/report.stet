@@ -1,0 +1,46 @@
+// Lemmas about printing decimals.
+part of report
+
+proof fn misleads(shown: Printed, p: Fraction, alpha: Fraction) {
+  claim if shown.is_nearest(p) and not shown.is_faithful(p, alpha) {
+    would_mislead(p, alpha, shown.places)
+  }
+}
+
+proof fn reads_back(shown: Printed, p: Fraction, digits: [u8]) {
+  require shown.places >= 0, digits == signed_decimal(shown.units).pad_start(shown.places + 1, '0')
+
+  claim if is_probability(p) and shown.is_nearest(p) {
+    printed(digits[..1] + "." + digits[1..]) == some(shown)
+  }
+
+  if is_probability(p) and shown.is_nearest(p) {
+    prove 0 <= shown.units <= pow10(shown.places)
+    unpadded = decimal(shown.units)
+    digits_fit(shown.units, shown.places + 1)
+    digits_are_chars(unpadded)
+    prove digits == repeated_byte('0', shown.places + 1 - unpadded.size) + unpadded
+    prove digits == zero_padded(shown.units, shown.places + 1)
+    int_reads_back(shown.units, shown.places + 1)
+    prove are_digits(digits) and digits.size == shown.places + 1
+    prove value_of_digits(digits, 10) == shown.units
+    text = digits[..1] + "." + digits[1..]
+    prove text[..1] + text[2..] == digits
+  }
+}
+
+proof fn digits_fit(n: Int, count: Int) {
+  require count >= 1, 0 <= n < pow10(count)
+
+  claim decimal(n).size <= count
+
+  if n >= 10 { digits_fit(n / 10, count - 1) }
+}
+
+proof fn digits_are_chars(digits: [u8]) {
+  require are_digits(digits)
+
+  claim digits.char_count() == digits.size
+
+  if digits.size > 0 { digits_are_chars(digits[..digits.size - 1]) }
+}
