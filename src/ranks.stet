@@ -170,3 +170,21 @@ pub proof fn places_follow_input_order(pool: [Fraction], earlier: Int, later: In
     place_is_lower(pool, later, earlier)
   }
 }
+
+// **With no ties, the shared ranks are those of input order.**
+pub proof fn only_ties_change_ranks(first: [Fraction], second: [Fraction]) {
+  claim if are_distinct(first + second)
+      and Ranking.shared(first, second) returns shared_ranks
+      and Ranking.in_input_order(first, second) returns by_order {
+    shared_ranks == by_order
+  } by {
+    pool = first + second
+    prove every at, value in pool { doubled_rank(value, pool) == 2 * place(pool, at) } by {
+      untied_rank(pool, at)
+    }
+
+    untied_total(first, second, first.size)
+    untied_ranks(pool, Ranking.shared(first, second).ranks)
+    prove Ranking.shared(first, second).ranks == Ranking.in_input_order(first, second).ranks
+  }
+}

@@ -67,6 +67,17 @@ pub fn Recheck.of_exercise(exercise: Exercise) -> Recheck {
     change.cause == :approximation and change.trials is none
   }
 
+  // **There, the exact count alone gives the new answer, so the approximation is rightly blamed.**
+  claim if succeeds and are_distinct(exercise.first + exercise.second) {
+    result.answer == exact.answer(
+      Ranking.in_input_order(exercise.first, exercise.second),
+      exercise.alternative,
+      exercise.alpha,
+    )
+  } by {
+    ranks.only_ties_change_ranks(exercise.first, exercise.second)
+  }
+
   // **With ties, a cause is named alone only if its fix, and not the other, changes the
   // conclusion.**
   claim if succeeds

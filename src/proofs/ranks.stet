@@ -68,3 +68,83 @@ proof fn place_from_wins(first: [Fraction], second: [Fraction], at: Int, seen: I
 
   if seen > 0 { place_from_wins(first, second, at, seen - 1) }
 }
+
+proof fn untied_rank(pool: [Fraction], at: Int) {
+  require are_distinct(pool), 0 <= at < pool.size
+
+  claim doubled_rank(pool[at], pool) == 2 * place(pool, at)
+  claim 1 <= place(pool, at) <= pool.size
+
+  untied_place_among(pool, pool.size, at)
+}
+
+proof fn untied_place_among(pool: [Fraction], size: Int, at: Int) {
+  require are_distinct(pool), 0 <= at < pool.size, 0 <= size <= pool.size
+
+  claim place_among(pool, size, at) == pool[..size].count(other => other.less(pool[at])) + 1
+  claim place_among(pool, size, at)
+    == size - pool[..size].count(other => pool[at].less(other)) + Int(at >= size)
+
+  if size > 0 { untied_place_among(pool, size - 1, at) }
+}
+
+proof fn untied_total(first: [Fraction], second: [Fraction], size: Int) {
+  require are_distinct(first + second), 0 <= size <= first.size
+
+  claim first[..size].sum(value => doubled_rank(value, first + second))
+    == 2 * range_list(0, size).sum(at => place(first + second, at))
+
+  if size > 0 {
+    untied_total(first, second, size - 1)
+    untied_rank(first + second, size - 1)
+  }
+}
+
+// The ranks are all different, and there are only as many places as ranks.
+proof fn untied_ranks(pool: [Fraction], ranks: [Int]) {
+  require are_distinct(pool), ranks.is_sorted(), is_permutation(ranks, doubled_ranks(pool))
+
+  claim every at, rank in ranks { rank == 2 * (at + 1) }
+
+  unsorted = doubled_ranks(pool)
+  prove every at, rank in unsorted {
+    rank == 2 * place(pool, at) and 2 <= rank <= 2 * pool.size
+  } by {
+    untied_rank(pool, at)
+  }
+
+  prove every later in 0..pool.size, earlier in 0..later {
+    unsorted[earlier] != unsorted[later]
+  } by {
+    places_follow_input_order(pool, earlier, later)
+  }
+
+  sorted_evens(ranks, unsorted)
+}
+
+proof fn sorted_evens(ranks: [Int], unsorted: [Int]) {
+  require ranks.is_sorted(), is_permutation(ranks, unsorted)
+  require every rank in unsorted { rank % 2 == 0 and 2 <= rank <= 2 * unsorted.size }
+  require every later in 0..unsorted.size, earlier in 0..later {
+    unsorted[earlier] != unsorted[later]
+  }
+
+  claim every at, rank in ranks { rank == 2 * (at + 1) }
+
+  prove every rank in ranks { rank % 2 == 0 and 2 <= rank <= 2 * ranks.size }
+  prove every at in 1..ranks.size { ranks[at - 1] != ranks[at] }
+  prove every at in 1..ranks.size { ranks[at - 1] + 2 <= ranks[at] }
+  prove every at, rank in ranks { rank == 2 * (at + 1) } by {
+    rises_by_two(ranks, 0, at)
+    rises_by_two(ranks, at, ranks.size - 1)
+  }
+}
+
+proof fn rises_by_two(ranks: [Int], low: Int, high: Int) {
+  require 0 <= low <= high < ranks.size,
+    every at in 1..ranks.size { ranks[at - 1] + 2 <= ranks[at] }
+
+  claim ranks[low] + 2 * (high - low) <= ranks[high]
+
+  if low < high { rises_by_two(ranks, low, high - 1) }
+}
