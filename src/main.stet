@@ -19,6 +19,14 @@ Options is cli.Cli { file as "FILE" }
 
 data Failure { exit_code: u8, message: Text }
 
+// **An exercise is only described by its own recheck.**
+claim before report.describe(exercise, checked) {
+  last Recheck.of_exercise(exercise) returned latest and identical(latest, checked)
+}
+
+// **Once the generator has gone wrong, nothing more is reported.**
+claim before io.write_stdout(_) { Recheck.of_exercise never failed }
+
 fn read_exercises(file: cli.File?) -> List<Exercise> {
   input = io.reader_or_stdin(file?.path()).read_all() catch e {
     fail Failure { exit_code: 2, message: "{e}" }

@@ -54,6 +54,11 @@ pub fn Recheck.of_exercise(exercise: Exercise) -> Recheck {
     }
   }
 
+  // A failure of the generator is never swallowed.
+  claim if succeeds {
+    Generator.answer never failed and Generator.bell_curve never failed
+  }
+
   // **An exercise is changed exactly when the two conclusions differ.**
   claim if succeeds {
     (result.change is not none)
