@@ -25,12 +25,6 @@ pub fn Fraction.is_below(self, other: Fraction) -> Bool {
   @numerator.mul(other.denominator).compare(other.numerator.mul(@denominator)) < 0
 }
 
-pub proof fn order_is_transitive(a: Fraction, b: Fraction, c: Fraction) {
-  claim if not b.less(a) and not c.less(b) {
-    not c.less(a) and a.less(c) == (a.less(b) or b.less(c))
-  }
-}
-
 fn power_of_ten(exponent: Size) -> Integer {
   claim result.value() == pow10(exponent) by { powers_of_ten_agree(exponent) }
 

@@ -141,8 +141,6 @@ pub proof fn order_is_ignored(
   prove is_permutation(pool, reordered)
   prove every value in reordered { doubled_rank(value, pool) == doubled_rank(value, reordered) }
   prove reordered.map(value => doubled_rank(value, pool)) == doubled_ranks(reordered)
-  prove is_permutation(doubled_ranks(pool), doubled_ranks(reordered))
-  permutation_sum(first, first_reordered, value => doubled_rank(value, pool))
   sum_same(
     first_reordered,
     value => doubled_rank(value, pool),
@@ -151,7 +149,6 @@ pub proof fn order_is_ignored(
 
   before = Ranking.shared(first, second).ranks
   after = Ranking.shared(first_reordered, second_reordered).ranks
-  prove is_permutation(before, after)
   permutation_sorted(before, after, (a, b) => a < b)
 }
 
@@ -164,6 +161,7 @@ pub proof fn places_follow_input_order(pool: [Fraction], earlier: Int, later: In
   claim place(pool, earlier) != place(pool, later)
   claim (place(pool, later) < place(pool, earlier)) == pool[later].less(pool[earlier])
 
+  // One of the two comes before the other.
   if comes_before(pool, earlier, later) {
     place_is_lower(pool, earlier, later)
   } else {
@@ -178,13 +176,7 @@ pub proof fn only_ties_change_ranks(first: [Fraction], second: [Fraction]) {
       and Ranking.in_input_order(first, second) returns by_order {
     shared_ranks == by_order
   } by {
-    pool = first + second
-    prove every at, value in pool { doubled_rank(value, pool) == 2 * place(pool, at) } by {
-      untied_rank(pool, at)
-    }
-
     untied_total(first, second, first.size)
-    untied_ranks(pool, Ranking.shared(first, second).ranks)
-    prove Ranking.shared(first, second).ranks == Ranking.in_input_order(first, second).ranks
+    untied_ranks(first + second, Ranking.shared(first, second).ranks)
   }
 }

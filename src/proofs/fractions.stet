@@ -50,14 +50,14 @@ proof fn split_finds_numeral(numeral: Numeral, text: [u8]) {
     mantissa = numeral.whole + numeral.point + numeral.decimals
     unsigned = mantissa + numeral.letter + numeral.exponent
     letter: u8 = if numeral.letter == "E" { 'E' } else { 'e' }
-    prove every byte in mantissa { byte == '.' or '0' <= byte <= '9' }
-    prove text == numeral.sign + unsigned
     prove unsigned[0] == mantissa[0]
-    prove Int(text.starts_with("-") or text.starts_with("+")) == numeral.sign.size
     prove text[numeral.sign.size..] == unsigned and text[..numeral.sign.size] == numeral.sign
     prove not numeral.exponent.has('E')
-    prove unsigned.has('E') == (numeral.letter == "E")
+
+    // The first cut is at the numeral's letter.
     cut_at_mark(mantissa, numeral.letter, numeral.exponent, letter)
+
+    // The second is at its point.
     cut_at_mark(numeral.whole, numeral.point, numeral.decimals, '.')
   }
 }

@@ -6,10 +6,9 @@ proof fn place_is_lower(pool: [Fraction], a: Int, b: Int) {
 
   claim 1 <= place(pool, a) < place(pool, b) <= pool.size
 
+  // Whatever comes before a also comes before b.
   prove every other in 0..pool.size {
     if comes_before(pool, other, a) { comes_before(pool, other, b) }
-  } by {
-    fractions.order_is_transitive(pool[other], pool[a], pool[b])
   }
 
   prove range_list(0, pool.size).has(a) and not comes_before(pool, a, a)
@@ -131,9 +130,7 @@ proof fn sorted_evens(ranks: [Int], unsorted: [Int]) {
 
   claim every at, rank in ranks { rank == 2 * (at + 1) }
 
-  prove every rank in ranks { rank % 2 == 0 and 2 <= rank <= 2 * ranks.size }
-  prove every at in 1..ranks.size { ranks[at - 1] != ranks[at] }
-  prove every at in 1..ranks.size { ranks[at - 1] + 2 <= ranks[at] }
+  // The ranks below one keep it from being lower, and those above keep it from being higher.
   prove every at, rank in ranks { rank == 2 * (at + 1) } by {
     rises_by_two(ranks, 0, at)
     rises_by_two(ranks, at, ranks.size - 1)

@@ -15,17 +15,10 @@ proof fn reads_back(shown: Printed, p: Fraction, digits: [u8]) {
   }
 
   if is_probability(p) and shown.is_nearest(p) {
-    prove 0 <= shown.units <= pow10(shown.places)
     unpadded = decimal(shown.units)
     digits_fit(shown.units, shown.places + 1)
     digits_are_chars(unpadded)
-    prove digits == repeated_byte('0', shown.places + 1 - unpadded.size) + unpadded
-    prove digits == zero_padded(shown.units, shown.places + 1)
     int_reads_back(shown.units, shown.places + 1)
-    prove are_digits(digits) and digits.size == shown.places + 1
-    prove value_of_digits(digits, 10) == shown.units
-    text = digits[..1] + "." + digits[1..]
-    prove text[..1] + text[2..] == digits
   }
 }
 
