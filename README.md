@@ -35,21 +35,44 @@ The two middle lines are trials, which each fix one of the generator's faults. T
 | each of them | ties or the approximation, either alone |
 | neither of them alone | ties and the approximation together |
 
-It exits with 0 after a full report, whether or not anything changed. 1 means a mistake in the exercises, 2 a wrong option or a file that can't be read, and 3 that the generator failed or the output was lost.
+It exits with 0 after a full report, whether or not anything changed. 1 means a mistake in the exercises, 2 a wrong option or a file that can't be read, and 3 that the generator failed, its answer was refused, or the output was lost.
 
 Sample sizes have no limit, but the method is meant for small ones. Two samples of 50 take about 0.1 s, two of 100 about 1 s and 100 MB, and two of 200 about 25 s and 900 MB.
 
 ## What's proved
-For every run that finishes:
+These hold for every run that finishes.
+
+**Reading,** from where the file has been cut into cells:
+- Each value and alpha is exactly the decimal that was written, and a sample has all of its cell's values, in order. Every decimal with an exponent from -999 to 999 is read as a number, and nothing else is.
+
+**The new answer:**
 - Each rank total's count is the true one, and the counts add up exactly to the number of ways to choose the group.
 - Tied values share a rank, and a larger value has a larger rank.
 - Reordering a sample never changes the new answer.
 - The new p-value is exactly the share of groups whose total is at least as unusual. It's significant exactly when that fraction is at most alpha.
+
+**The old key,** from where the Python returns it:
+- It's the key that the generator gave for that exercise's cells.
+- Its rank total is the one that input order gives, where the smaller of two values has the lower rank, and so does the earlier of two that tie. Only another total is refused as wrong.
+- Once the generator has failed, or an answer of its has been refused, no more of the report is written.
+
+**The cause,** up to where it's put into words:
 - An exercise is marked as changed exactly when the two conclusions differ.
-- Ties are never blamed in an exercise that has none. In one that has ties, the cause follows from the two trials as the table says.
+- Ties are never blamed in an exercise that has none. There, the exact count alone gives the new answer.
+- In one that has ties, the cause follows from the two trials as the table says.
+- "Exact count only" is the exact answer for ranks in input order, with that exercise's alternative and alpha.
+- "Shared ranks only" is what the generator's bell curve gave for the shared ranks' total, with that exercise's alternative and alpha. If all the values are equal, its p-value is 1. The formulas for the curve's mean and variance are only tested.
+
+**Rounding** an exact p-value, up to where its digits are put in a line:
+- The decimal is the nearest one of its length. It never shows 0 for a p-value that isn't, and is above alpha exactly when the fraction is. It has the fewest places, from four up, that allow this.
 
 ## What's checked on every call
-Nothing is proved about the Python. Its p-values have to be from 0 to 1, and its rank total has to be the one that input order gives.
+Nothing is proved about the Python. Its p-values have to be numbers from 0 to 1, and its rank total has to be the one that input order gives. Beyond that, its p-values and conclusions are taken at its word.
 
 ## What's only tested
-Reading the file and its numbers, calling the generator, setting up the two trials, and wording and rounding the report. One script checks the whole report for 1,500 random exercises against a list of every group, and against the generator run by itself. Another checks large samples against closed formulas.
+- Cutting the file into rows and cells, and that every row is reported.
+- src/generator.py, which passes the calls on to the generator, and the mean and variance that a trial gives it.
+- That rounding always finds enough places.
+- Wording the report, which includes putting each number in its line, a bell curve's four places, the summary, the messages and the exit codes.
+
+One script checks the whole report for 2,500 random exercises against a list of every group, and against the generator run by itself. In 1,000 of them each value has a spelling of its own, and alpha is often at or next to the p-value. Another script checks large samples against closed formulas. A third builds the program around a generator that raises an exception, exits, or gives something that isn't a p-value.
