@@ -28,6 +28,24 @@ test "exercises come from a file or from standard input" with scenarios {
   })
 }
 
+test "a trial's p-value just above alpha isn't shown as alpha" with scenarios {
+  expected = """
+    Close (less, alpha 0.05): CHANGED by ties
+      old key            rank total 24    significant      p = 0.0275
+      shared ranks only  rank total 25.5  not significant  p = 0.05004
+      exact count only   rank total 24    significant      p = 7/210 = 0.0333
+      new answer         rank total 25.5  not significant  p = 15/210 = 0.0714
+
+    Changed: 1 of 1 exercise
+      Close
+
+    """
+  with_tool(() => {
+    expect run_command("", input: header + "Close,3 2 3 6 3 5,6 5 6 4,less,0.05\n")
+      == CommandResult { stdout: expected }
+  })
+}
+
 test "a mistake anywhere in the file stops the run before any answer" with scenarios {
   with_tool(() => {
     expect run_command("", input: quiz + "b,1 x,2,less,0.05\n") == CommandResult {
