@@ -42,15 +42,15 @@ def spell(rng, units, places):
 
 
 def varied_exercise(rng):
-    """Spells each value in its own way, and often puts alpha at or next to an exact p-value."""
+    """Spells each value in its own way, and often puts alpha at or next to a p-value."""
     first, second, alternative, _ = random_exercise(rng)
     offset = rng.choice([0, 0, 10**20])  # With this much added, floats would all tie.
     places = rng.randint(0, 22)
     first, second = ([spell(rng, int(2 * value) + offset, places) for value in sample] for sample in (first, second))
 
-    _, p, _ = solve(rng.choice(rankings(first + second)), len(first), alternative)
+    _, exact, curve = solve(rng.choice(rankings(first + second)), len(first), alternative)
     places = rng.randint(1, 7)
-    units = int(rng.choice([p, p, rng.random()]) * 10**places) + rng.randint(-1, 1)
+    units = int(rng.choice([exact, exact, curve, curve, rng.random()]) * 10**places) + rng.randint(-1, 1)
     return first, second, alternative, spell(rng, min(max(units, 1), 10**places - 1), places)
 
 
@@ -83,11 +83,15 @@ def solve(ranks, size, alternative):
     return observed, exact, tails * NormalDist().cdf(-oddness(observed) / spread) if spread else 1
 
 
-def exact_text(p, groups, alpha):
+def decimal_text(p, alpha):
     for places in count(4):
         shown = (Decimal(p.numerator) / p.denominator).quantize(Decimal(10) ** -places, ROUND_HALF_UP)
         if shown > 0 and (shown <= Decimal(alpha)) == (p <= Fraction(alpha)):
-            return f"{p * groups}/{groups} = {shown:f}"
+            return f"{shown:f}"
+
+
+def exact_text(p, groups, alpha):
+    return f"{p * groups}/{groups} = {decimal_text(p, alpha)}"
 
 
 def check(exercise, block, key_line):
@@ -102,13 +106,18 @@ def check(exercise, block, key_line):
     verdict = "the conclusion stands" if old == new else VERDICTS[ties_fixed == new, count_fixed == new]
     expected = [("old key", old_total, old, f"{old_curve:.4f}")]
     if old != new and len(set(shared)) < len(shared):
-        expected.append(("shared ranks only", new_total, ties_fixed, f"{new_curve:.4f}"))
+        expected.append(("shared ranks only", new_total, ties_fixed, decimal_text(Fraction(new_curve), alpha)))
         expected.append(("exact count only", old_total, count_fixed, exact_text(old_exact, groups, alpha)))
     expected.append(("new answer", new_total, new, exact_text(new_exact, groups, alpha)))
 
     heading, *lines = block.splitlines()
     cells = [LINE.fullmatch(line).groups() for line in lines]
     actual = [(label, Fraction(total), conclusion == "significant", p) for label, total, conclusion, p in cells]
+
+    # A reader who compares a line's decimal with alpha agrees with it. The key is only quoted.
+    for label, _, is_significant, p in actual[1:]:
+        assert (Fraction(p.split()[-1]) <= Fraction(alpha)) == is_significant, (exercise, block, label)
+
     assert heading.endswith(f" ({alternative}, alpha {alpha}): {verdict}"), (exercise, block, verdict)
     assert actual == expected, (exercise, block, expected)
     _, total, conclusion, p = cells[0]
@@ -122,14 +131,14 @@ def new_answers(report):
 
 rng = random.Random(1)
 program = [os.environ["PROGRAM"]]
-exercises = [random_exercise(rng) for _ in range(1500)] + [varied_exercise(rng) for _ in range(1000)]
+exercises = [random_exercise(rng) for _ in range(1500)] + [varied_exercise(rng) for _ in range(1500)]
 report = run(program, exercises)
 *blocks, summary = report.split("\n\n")
 key_lines = run([sys.executable, GENERATOR], exercises).splitlines()
 
 verdicts = [check(*parts) for parts in zip(exercises, blocks, key_lines, strict=True)]
 assert set(VERDICTS.values()) <= set(verdicts), Counter(verdicts)
-for label in "exact count only", "new answer":
+for label in "shared ranks only", "exact count only", "new answer":
     assert re.search(label + r".* = 0\.\d{5}", report), f"no {label} needed more than four places"
 changed = [f"  {number}" for number, verdict in enumerate(verdicts) if verdict in VERDICTS.values()]
 assert summary.splitlines() == [f"Changed: {len(changed):,} of {len(exercises):,} exercises", *changed]
