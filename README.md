@@ -73,6 +73,6 @@ Nothing is proved about the Python. Its p-values have to be numbers from 0 to 1,
 - Cutting the file into rows and cells, and that every row is reported.
 - src/generator.py, which passes the calls on to the generator, and the mean and variance that a trial gives it.
 - That rounding always finds enough places.
-- Wording the report, which includes putting each number in its line, a bell curve's four places, the summary, the messages and the exit codes.
+- Wording the report, which includes putting each number in its line, the old key's four places, rounding "shared ranks only" by the same rule as an exact p-value, the summary, the messages and the exit codes.
 
-One script checks the whole report for 2,500 random exercises against a list of every group, and against the generator run by itself. In 1,000 of them each value has a spelling of its own, and alpha is often at or next to the p-value. Another script checks large samples against closed formulas. A third builds the program around a generator that raises an exception, exits, or gives something that isn't a p-value.
+One script checks the whole report for 3,000 random exercises against a list of every group, and against the generator run by itself. In half of them each value has a spelling of its own, and alpha is often at or next to the p-value. Another script checks large samples against closed formulas. A third builds the program around a generator that raises an exception, exits, or gives something that isn't a p-value.

@@ -6,7 +6,7 @@ import unicode
 import ./exact
 import ./exercises { Exercise }
 import ./fractions { Fraction, are_digits }
-import ./generator { Estimate }
+import ./generator { Estimate, Key }
 import ./recheck { Cause, Recheck }
 
 pub fn describe(exercise: Exercise, checked: Recheck) -> Text {
@@ -19,9 +19,9 @@ pub fn describe(exercise: Exercise, checked: Recheck) -> Text {
   }
 
   var lines = List<List<Text>>()
-  lines.push(estimate_line("old key", 2 * checked.key.total, checked.key.estimate))
+  lines.push(key_line(checked.key))
   if checked.change is some(change) and change.trials is some(trials) {
-    lines.push(estimate_line("shared ranks only", checked.answer.doubled_total, trials.ties_fixed))
+    lines.push(curve_line(checked.answer.doubled_total, trials.ties_fixed, exercise.alpha))
     lines.push(exact_line("exact count only", trials.approximation_fixed, exercise.alpha))
   }
 
@@ -43,8 +43,14 @@ pub fn summary(changed_names: [Text], exercise_count: Int) -> Text {
   text
 }
 
-fn estimate_line(label: Str, doubled_total: Int, estimate: Estimate) -> List<Text> {
-  line(label, doubled_total, estimate.p.to_fixed(4), estimate.is_significant)
+// The key has four places, as the generator prints it.
+fn key_line(key: Key) -> List<Text> {
+  line("old key", 2 * key.total, key.estimate.p.to_fixed(4), key.estimate.is_significant)
+}
+
+fn curve_line(doubled_total: Int, estimate: Estimate, alpha: Fraction) -> List<Text> {
+  p = Fraction.read(estimate.p.without_exponent()) else panic("a probability is a finite number")
+  line("shared ranks only", doubled_total, decimal_text(p, alpha), estimate.is_significant)
 }
 
 fn exact_line(label: Str, answer: exact.Answer, alpha: Fraction) -> List<Text> {

@@ -18,6 +18,18 @@ test "rounding up may carry into the whole number" {
   expect decimal_text(Fraction(99_999, 100_000), number("0.99999")) == "0.99999"
 }
 
+test "a trial's p-value may be any float from 0 to 1" {
+  (p, shown) = each(
+    (0.0, "0.0000"),
+    (-0.0, "0.0000"),
+    (0.05, "0.0500"),
+    (1.0, "1.0000"),
+    (F64.from_bits(1), "0.{"0".repeat(322)}1"),
+  )
+  expect curve_line(2, Estimate { p, is_significant: false }, number("0.05")).last()
+    == "p = {shown}"
+}
+
 type GroupCount = Int where 1 <= it <= 1_000_000_000
 type AlphaPlaces = Int where 1 <= it <= 9
 type Nudge = Int where -1 <= it <= 1
