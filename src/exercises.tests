@@ -27,6 +27,20 @@ test "a spreadsheet's file is read, with its columns in any order" {
   ]
 }
 
+const row = "a,1,2,less,0.05\n"
+
+test "a blank row is ignored, whatever its length" {
+  expect read(header + row + each("  \n", "\t", ",,\n", ",,,,,,,\n")) == read(header + row)
+}
+
+test "a blank row above the header is ignored" {
+  expect read(each(",,,,\n", " \n") + header + row) == read(header + row)
+}
+
+test "other columns may share a name" {
+  expect read("note,note,{header}x,y,{row}") == read(header + row)
+}
+
 test "a file may have no exercises, but needs its header" {
   expect read(header).is_empty()
   expect mistake_in("") == "there's no column named name"
