@@ -1,6 +1,8 @@
-import ./helpers { number, numbers }
+import random
+import ./helpers { Scores, number, numbers, written }
 
 const header = "name,first,second,alternative,alpha\n"
+const one_row = "a,1,2,less,0.05\n"
 
 fn mistake_in(text: [u8]) -> Text {
   _ = read(text) catch e { return e.message }
@@ -27,18 +29,85 @@ test "a spreadsheet's file is read, with its columns in any order" {
   ]
 }
 
-const row = "a,1,2,less,0.05\n"
-
 test "a blank row is ignored, whatever its length" {
-  expect read(header + row + each("  \n", "\t", ",,\n", ",,,,,,,\n")) == read(header + row)
+  expect read(header + one_row + each("  \n", "\t", ",,\n", ",,,,,,,\n")) == read(header + one_row)
 }
 
 test "a blank row above the header is ignored" {
-  expect read(each(",,,,\n", " \n") + header + row) == read(header + row)
+  expect read(each(",,,,\n", " \n") + header + one_row) == read(header + one_row)
 }
 
 test "other columns may share a name" {
-  expect read("note,note,{header}x,y,{row}") == read(header + row)
+  expect read("note,note,{header}x,y,{one_row}") == read(header + one_row)
+}
+
+table Padding | text: Str {
+  bare        | ""
+  spaces      | "  "
+  tab         | "\t"
+}
+
+type Width = Int where 1 <= it <= 12
+data BlankRow { at: u8, width: Width, padding: Padding }
+
+// All that may differ between two files of the same exercises.
+data Layout {
+  order_seed: u8,
+  other_columns: List<Bool>,  // whether each is headed "note", or has no heading
+  blank_rows: List<BlankRow>,
+  padding: Padding,
+  is_quoted: Bool,
+  has_crlf: Bool,
+  has_last_newline: Bool,
+  has_byte_order_mark: Bool,
+}
+
+fn Layout.line(self, cells: [Text]) -> Text {
+  quote = if @is_quoted { "\"" } else { "" }
+  var padded = cells.map(cell => "{quote}{@padding.text}{cell}{@padding.text}{quote}")
+  var rng = random.new(@order_seed)
+  rng.shuffle(edit padded)
+  padded.join(",")
+}
+
+fn Layout.write(self, rows: [Row]) -> Text {
+  var names: List<Text> = ["name", "first", "second", "alternative", "alpha"]
+  for is_named in @other_columns {
+    names.push(if is_named { "note" } else { "" })
+  }
+
+  var lines: List<Text> = [@line(names)]
+  for row in rows {
+    var cells: List<Text> = [row.name, row.first, row.second, row.alternative, row.alpha]
+    cells.grow_to(names.size, "7")
+    lines.push(@line(cells))
+  }
+
+  for blank in @blank_rows {
+    line = List.filled(blank.width, blank.padding.text).join(",")
+    lines.insert(Int(blank.at) % (lines.size + 1), line)
+  }
+
+  if @has_last_newline { lines.push("") }
+  start = if @has_byte_order_mark { "\u{feff}" } else { "" }
+  start + lines.join(if @has_crlf { "\r\n" } else { "\n" })
+}
+
+data Drawn { first: Scores, second: Scores, alternative: Alternative }
+
+fn rows_of(drawn: [Drawn]) -> List<Row> {
+  List.filled_by(drawn.size, at => Row {
+    name: "Exercise {at}",
+    first: written(drawn[at].first),
+    second: written(drawn[at].second),
+    alternative: drawn[at].alternative.word,
+    alpha: "0.05",
+  })
+}
+
+test "every row is read as written, however the file is laid out" (drawn: [Drawn], layout: Layout) {
+  rows = rows_of(drawn)
+  expect read(layout.write(rows)).map(exercise => exercise.row) == rows
 }
 
 test "a file may have no exercises, but needs its header" {
