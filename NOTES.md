@@ -20,7 +20,7 @@
 - Values are compared as exact decimals, so 2, 2.0 and 20e-1 tie. An exponent may be from -999 to 999.
 - An exercise needs a name, at least one value in each sample, and an alpha above 0 and below 1. Names may repeat.
 - The first mistake in the file is reported with its line, and then no exercise is solved.
-- Columns may come in any order. Other columns, blank rows and spaces around a cell are ignored.
+- Columns may come in any order. Other columns, blank rows and spaces around a cell are ignored. The header is the first row that isn't blank, and names each of the five columns once. Every later row that isn't blank has as many cells as it does.
 - An exact p-value's fraction isn't reduced. A p-value's decimal is the nearest one, with a half rounded up. It has four places, or the fewest more that don't show 0 or cross alpha. Only the old key's always has four, as the generator prints it.
 - If every value in an exercise is equal, the "shared ranks only" trial has no bell curve, and its p-value is 1.
 - If the generator fails or crashes, or gives a p-value that isn't a number from 0 to 1, or a rank total that input order doesn't, the report stops before that exercise. There's no summary, and the message names the exercise.

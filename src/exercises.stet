@@ -6,7 +6,6 @@ import ./fractions { Fraction }
 
 // An exercise as it's written in the file.
 pub data Row { name: Text, first: Text, second: Text, alternative: Text, alpha: Text }
-Row is csv.Csv
 
 pub type Sample = List<Fraction> where it.size > 0
 
@@ -38,7 +37,6 @@ pub fn read(bytes: [u8]) -> List<Exercise> fails Mistake {
     fail match e {
       Mistake(mistake) => mistake
       csv.ParseError(problem) => mistake_on(problem.line, "{problem.kind.message()}")
-      csv.RecordError(problem) => mistake_on(problem.line, "{problem.column}: {problem.message}")
     }
   }
 }
@@ -46,20 +44,67 @@ pub fn read(bytes: [u8]) -> List<Exercise> fails Mistake {
 fn mistake_on(line: Int, problem: Str) -> Mistake { Mistake { message: "line {line}: {problem}" } }
 
 fn read_rows(text: Str) -> List<Exercise> {
-  var reader = csv.named_reader(text, ','), exercises = List<Exercise>()
-  reader.rename_columns(name => name.trim())
-  for column in csv.column_names<Row>() {
-    if not reader.names.has(column) { fail Mistake { message: "there's no column named {column}" } }
-  }
+  var header: Header? = none, exercises = List<Exercise>()
+  each_filled_row(text, (cells, line) => {
+    if header is some(columns) {
+      exercises.push(read_exercise(columns.row_of(cells, line), line))
+    } else {
+      header = Header.read(cells, line)
+    }
+  })
 
+  if header is none { fail missing_column("name") }
+  exercises
+}
+
+// Passes on each row's cells and its first line, unless the row is blank.
+fn each_filled_row(text: Str, handle: fn([Text], Int) fails Mistake) {
+  var reader = csv.reader(text, ',')
   while reader.next() {
     // A spreadsheet saves a blank row as commas.
-    if reader.row.all(cell => cell.is_blank()) { continue }
-    row = reader.decode<Row>(csv.RecordOptions { trim_cells: true })
-    exercises.push(read_exercise(row, reader.line))
+    if not reader.row.all(cell => cell.is_blank()) { handle(reader.row, reader.line) }
+  }
+}
+
+// Where each of a Row's cells is, among `width` columns.
+data Header { width: Int, name: Int, first: Int, second: Int, alternative: Int, alpha: Int }
+
+fn Header.read(headings: [Text], line: Int) -> Header {
+  Header {
+    width: headings.size,
+    name: find_column("name", headings, line),
+    first: find_column("first", headings, line),
+    second: find_column("second", headings, line),
+    alternative: find_column("alternative", headings, line),
+    alpha: find_column("alpha", headings, line),
+  }
+}
+
+fn find_column(column: Str, headings: [Text], line: Int) -> Int {
+  if headings.count(heading => heading.trim() == column) > 1 {
+    fail mistake_on(line, "two columns are named {column}")
   }
 
-  exercises
+  headings.find_where(heading => heading.trim() == column) else fail missing_column(column)
+}
+
+fn missing_column(column: Str) -> Mistake {
+  Mistake { message: "there's no column named {column}" }
+}
+
+fn Header.row_of(self, cells: [Text], line: Int) -> Row {
+  // This may be the only sign that a sample was written with commas.
+  if cells.size != @width {
+    fail mistake_on(line, "a row has a different number of cells than the header")
+  }
+
+  Row {
+    name: cells[@name].trim(),
+    first: cells[@first].trim(),
+    second: cells[@second].trim(),
+    alternative: cells[@alternative].trim(),
+    alpha: cells[@alpha].trim(),
+  }
 }
 
 fn read_exercise(take row: Row, line: Int) -> Exercise {

@@ -128,7 +128,9 @@ test "a mistake is reported with its line" {
   expect mistake_in(header + "a,1,2,less," + each("", "0", "1", "5", "-0.05", "5%"))
     == "line 2: alpha must be a number above 0 and below 1"
   expect mistake_in(header + `a,"1,2,less,0.05`) == "line 2: a quote isn't closed"
-  expect mistake_in(header + "a,1,2,3,less,0.05").starts_with("line 2: ")
+  expect mistake_in(header + each("a,1,2,3,less,0.05", "a,1,2,less,0.05,", "a,1,2,less"))
+    == "line 2: a row has a different number of cells than the header"
+  expect mistake_in(",,\nalpha ," + header) == "line 2: two columns are named alpha"
 }
 
 test "a damaged file is read or refused, and never crashes" (position: u16, new_byte: u8?) {
