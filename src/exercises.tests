@@ -133,6 +133,13 @@ test "a mistake is reported with its line" {
   expect mistake_in(",,\nalpha ," + header) == "line 2: two columns are named alpha"
 }
 
+test "a name that isn't UTF-8 is reported with its line, after any earlier mistake" {
+  latin_1 = concat(["Caf", [0xe9], ",1,2,less,0.05\n"])
+  expect mistake_in(concat([header, one_row, latin_1])) == "line 3: the data isn't valid UTF-8"
+  expect mistake_in(concat([header, "a,x,2,less,0.05\n", latin_1]))
+    == `line 2: "x" in the first sample isn't a number`
+}
+
 test "a damaged file is read or refused, and never crashes" (position: u16, new_byte: u8?) {
   var input = (header + "\"a, b\",1 -2.5e1,.3 4,two-sided,0.05\n").into_bytes()
   index = Int(position) % input.size
