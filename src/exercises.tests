@@ -140,6 +140,35 @@ test "a name that isn't UTF-8 is reported with its line, after any earlier mista
     == `line 2: "x" in the first sample isn't a number`
 }
 
+type Slip = not_utf8 | stray_quote | extra_cell | not_a_number | no_alternative | large_alpha
+
+// A ~ stands for a byte that isn't UTF-8.
+fn Slip.spoil(self, edit row: Row) {
+  match self {
+    :not_utf8 => row.name += "~"
+    :stray_quote => row.name += `"x`
+    :extra_cell => row.first += `","1`
+    :not_a_number => row.second += " x"
+    :no_alternative => row.alternative = ""
+    :large_alpha => row.alpha = "5"
+  }
+}
+
+test "the first mistake of any kind is the one whose line is given" (
+  drawn: [Drawn],
+  layout: Layout,
+  slips: [(u8, Slip)],
+) {
+  if drawn.is_empty() { return }
+  var rows = rows_of(drawn)
+  for (at, slip) in slips { slip.spoil(edit rows[Int(at) % rows.size]) }
+  first = slips.map(((at, _)) => Int(at) % rows.size).min() else return
+
+  text = layout.write(rows)
+  index = text.lines().find_where(line => line.contains("Exercise {first}")) else panic("no row")
+  expect mistake_in(text.bytes.replace("~", [0xe9])).starts_with("line {index + 1}: ")
+}
+
 test "a damaged file is read or refused, and never crashes" (position: u16, new_byte: u8?) {
   var input = (header + "\"a, b\",1 -2.5e1,.3 4,two-sided,0.05\n").into_bytes()
   index = Int(position) % input.size
