@@ -30,22 +30,12 @@ pub spec fn are_written_as(values: [Fraction], words: [List<u8>]) -> Bool {
 
 pub data Mistake { message: Text }
 
-// Returns every exercise, or fails with the first mistake in the file.
-pub fn read(bytes: [u8]) -> List<Exercise> fails Mistake {
-  text = bytes.utf8() else fail Mistake { message: "the file isn't UTF-8" }
-  read_rows(text) catch e {
-    fail match e {
-      Mistake(mistake) => mistake
-      csv.ParseError(problem) => mistake_on(problem.line, "{problem.kind.message()}")
-    }
-  }
-}
-
 fn mistake_on(line: Int, problem: Str) -> Mistake { Mistake { message: "line {line}: {problem}" } }
 
-fn read_rows(text: Str) -> List<Exercise> {
+// Returns every exercise, or fails with the first mistake in the file.
+pub fn read(bytes: [u8]) -> List<Exercise> fails Mistake {
   var header: Header? = none, exercises = List<Exercise>()
-  each_filled_row(text, (cells, line) => {
+  each_filled_row(bytes, (cells, line) => {
     if header is some(columns) {
       exercises.push(read_exercise(columns.row_of(cells, line), line))
     } else {
@@ -58,12 +48,19 @@ fn read_rows(text: Str) -> List<Exercise> {
 }
 
 // Passes on each row's cells and its first line, unless the row is blank.
-fn each_filled_row(text: Str, handle: fn([Text], Int) fails Mistake) {
-  var reader = csv.reader(text, ',')
-  while reader.next() {
-    // A spreadsheet saves a blank row as commas.
-    if not reader.row.all(cell => cell.is_blank()) { handle(reader.row, reader.line) }
+fn each_filled_row(bytes: [u8], handle: fn([Text], Int) fails Mistake) {
+  var reader = csv.line_reader(',')
+  reader.max_row_bytes = bytes.size + 1  // A row may be of any length.
+  for line in bytes.split_inclusive('\n') {
+    match reader.add_line(line) {
+      // A spreadsheet saves a blank row as commas.
+      :row => if not reader.row.all(cell => cell.is_blank()) { handle(reader.row, reader.line) }
+      :need_input => {}
+      :invalid(kind) => fail mistake_on(reader.error_line(), "{kind.message()}")
+    }
   }
+
+  if reader.end() is :invalid(kind) { fail mistake_on(reader.error_line(), "{kind.message()}") }
 }
 
 // Where each of a Row's cells is, among `width` columns.

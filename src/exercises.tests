@@ -41,6 +41,13 @@ test "other columns may share a name" {
   expect read("note,note,{header}x,y,{one_row}") == read(header + one_row)
 }
 
+test "a cell may span lines, and a row may be long" {
+  expect read(header + "a,\"1\r\n2\n3\",4,less,0.05")[0].first == numbers("1 2 3")
+  expect mistake_in(header + "a,\"1\n2\",3,less,0.05\nb,\"1\nx\",3,less,0.05")
+    == `line 4: "x" in the first sample isn't a number`
+  expect read("note,{header}{"x".repeat(2_000_000)},{one_row}") == read(header + one_row)
+}
+
 table Padding | text: Str {
   bare        | ""
   spaces      | "  "
@@ -114,7 +121,7 @@ test "a file may have no exercises, but needs its header" {
   expect read(header).is_empty()
   expect mistake_in("") == "there's no column named name"
   expect mistake_in("name,first,second,alpha\n") == "there's no column named alternative"
-  expect mistake_in([0xff]) == "the file isn't UTF-8"
+  expect mistake_in([0xff]) == "line 1: the data isn't valid UTF-8"
 }
 
 test "a mistake is reported with its line" {
