@@ -2,7 +2,7 @@
 import csv
 import json
 import ./exact { Alternative }
-import ./fractions { Fraction }
+import ./fractions { Fraction, is_decimal }
 
 // An exercise as it's written in the file.
 pub data Row { name: Text, first: Text, second: Text, alternative: Text, alpha: Text }
@@ -104,7 +104,20 @@ fn Header.row_of(self, cells: [Text], line: Int) -> Row {
   }
 }
 
+spec fn is_sample(cell: Str) -> Bool {
+  cell.word_list().size > 0 and every word in cell.word_list() { is_decimal(word) }
+}
+
 fn read_exercise(take row: Row, line: Int) -> Exercise {
+  // **A row is refused only for a mistake in it.**
+  claim succeeds
+    == (not row.name.is_blank()
+      and is_sample(row.first)
+      and is_sample(row.second)
+      and any alternative: Alternative { alternative.word == row.alternative }
+      and read_alpha(row.alpha) is not none)
+  claim if succeeds { result.row == row }
+
   if row.name.is_blank() { fail mistake_on(line, "the exercise has no name") }
   first = read_sample(row.first, "first", line)
   second = read_sample(row.second, "second", line)
@@ -116,6 +129,7 @@ fn read_exercise(take row: Row, line: Int) -> Exercise {
 }
 
 fn read_sample(cell: Str, column: Str, line: Int) -> Sample {
+  claim succeeds == is_sample(cell)
   claim if succeeds { are_written_as(result, cell.word_list()) }
 
   var values = List<Fraction>()

@@ -73,12 +73,18 @@ pub spec fn Fraction.is_written_as(self, text: [u8]) -> Bool {
   any numeral: Numeral { numeral.spells(text) and numeral.stands_for(self) }
 }
 
+pub spec fn is_decimal(text: [u8]) -> Bool {
+  opaque
+  any numeral: Numeral { numeral.spells(text) }
+}
+
 // Reads a decimal number, such as 12, -0.5, .25 or 1.5E-03.
 pub fn Fraction.read(text: Str) -> Fraction? {
   // **A number that's read is exactly the decimal that was written.**
   claim if result is some(value) { value.is_written_as(text) }
 
   // **Every decimal is accepted, however it's spelled.**
+  claim (result is not none) == is_decimal(text)
   claim every numeral: Numeral {
     if numeral.spells(text) { result is some(value) and numeral.stands_for(value) }
   } by {
