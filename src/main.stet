@@ -55,6 +55,9 @@ fn check_exercise(exercise: Exercise) -> Recheck {
 }
 
 fn run(options: Options) {
+  // The report has no way round the claim above about `io.write_stdout`.
+  claim never uses Console except [io.write_stdout]
+
   all = read_exercises(options.file)
   var changed_names = List<Text>()
   for exercise in all {
