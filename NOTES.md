@@ -6,6 +6,10 @@
 - **Is a p-value equal to alpha significant?** Here it is, as in the printed tables: 1/20 is significant at 0.05.
 - **What if neither ties nor the approximation is the only cause?** The spec names two causes, but either fix may be enough alone, or it may take both. The report then says so, and doesn't pick one.
 - **Does the bell curve's width count as part of handling ties?** Here it does. The trial that fixes only the ties uses the variance of the shared ranks, which is the textbook tie correction.
+- **Should the old key get more than four places when four mislead?** Here it's quoted as the generator prints it. So `1 2 3 6` against `4 5 7 8 9`, two-sided at 0.05, shows "not significant, p = 0.0500" for 0.05004, and a very small p-value shows as 0.0000. More places would explain the conclusion, but wouldn't match her key.
+- **Should the generator's p-values and conclusions be checked?** Here they're taken at its word, and it has no time limit. If her real one has a third fault, such as a wrong formula or a conclusion that doesn't follow from its p-value, the change is still blamed on ties or the approximation. The command could work out the bell curve too, and refuse a key that differs.
+- **Should every file that the generator reads be accepted?** Python is laxer. Here a quote in an unquoted cell (`6" pots`), a line that ends in a lone CR, a row of the wrong length and a no-break space between values are each refused, with their line. Accepting them would save her an edit, but could misread a value, such as 1 234 with a no-break space in it.
+- **How small is a small sample?** Here there's no limit, and no warning before a run that takes minutes or fills the memory. README.md has the costs. Hundreds in each sample, or many thousands in one, would need a leaner count or a limit.
 
 ## Rules that must always hold
 1. The counts over all rank totals add up exactly to the number of ways to choose the group, and each is the true count for its total.

@@ -24,7 +24,7 @@ With no file, it reads standard input. Each exercise is a row of CSV:
     Changed: 1 of 1 exercise
       Quiz scores
 
-The rank total is the first sample's. Of the 462 ways to choose 5 of the 11 ranks, 50 have a total of 22 or less.
+The rank total is the first sample's. Of the 462 ways to choose 5 of the 11 ranks, 50 have a total of 22 or less. The old key's p-value has four places, as the generator prints it, so it can look like 0 or seem to be on the wrong side of alpha. The other lines get more places when they need them.
 
 The two middle lines are trials, which each fix one of the generator's faults. They appear when a changed exercise has ties, and they decide the cause:
 
@@ -37,13 +37,14 @@ The two middle lines are trials, which each fix one of the generator's faults. T
 
 It exits with 0 after a full report, whether or not anything changed. 1 means a mistake in the exercises, 2 a wrong option or a file that can't be read, and 3 that the generator failed, its answer was refused, or the output was lost.
 
-Sample sizes have no limit, but the method is meant for small ones. Two samples of 50 take about 0.1 s, two of 100 about 1 s and 100 MB, and two of 200 about 25 s and 900 MB.
+Sample sizes have no limit, but the method is meant for small ones. Two samples of 50 take about 0.1 s, two of 100 about 2 s and 100 MB, and two of 200 about a minute and 900 MB. One large sample is costly too: 1 value against 10,000 takes about 15 s and 5 GB.
 
 ## What's proved
 These hold for every run that finishes.
 
-**Reading,** from where the file has been cut into cells:
+**Reading,** from where a row's five cells have been picked out:
 - Each value and alpha is exactly the decimal that was written, and a sample has all of its cell's values, in order. Every decimal with an exponent from -999 to 999 is read as a number, and nothing else is.
+- Those cells are refused only for a blank name, an empty sample, a value that isn't a number, an unknown alternative, or an alpha that isn't between 0 and 1.
 
 **The new answer:**
 - Each rank total's count is the true one, and the counts add up exactly to the number of ways to choose the group.
@@ -67,12 +68,12 @@ These hold for every run that finishes.
 - The decimal is the nearest one of its length. It never shows 0 for a p-value that isn't, and is above alpha exactly when the fraction is. It has the fewest places, from four up, that allow this.
 
 ## What's checked on every call
-Nothing is proved about the Python. Its p-values have to be numbers from 0 to 1, and its rank total has to be the one that input order gives. Beyond that, its p-values and conclusions are taken at its word.
+Nothing is proved about the Python. Its p-values have to be numbers from 0 to 1, and its rank total has to be the one that input order gives. Beyond that, its p-values and conclusions are taken at its word, so any other mistake in it would be blamed on ties or the approximation.
 
 ## What's only tested
-- Cutting the file into rows and cells, and that every row is reported.
+- Cutting the file into rows and cells, finding the columns, a mistake's line, and that every row is reported.
 - src/generator.py, which passes the calls on to the generator, and the mean and variance that a trial gives it.
-- That rounding always finds enough places.
-- Wording the report, which includes putting each number in its line, the old key's four places, rounding "shared ranks only" by the same rule as an exact p-value, the summary, the messages and the exit codes.
+- That rounding always finds enough places, and is given that exercise's alpha. That "shared ranks only" is rounded by the same rule.
+- Wording the report, which includes putting each number in its line, the old key's four places, the summary, the messages and the exit codes.
 
-One script checks the whole report for 3,000 random exercises against a list of every group, and against the generator run by itself. In half of them each value has a spelling of its own, and alpha is often at or next to the p-value. Another script checks large samples against closed formulas. A third builds the program around a generator that raises an exception, exits, or gives something that isn't a p-value.
+Generated files, in many layouts and with many kinds of mistake, test the reading. One script checks the whole report for 3,000 random exercises against a list of every group, and against the generator run by itself. In half of them each value has a spelling of its own, and alpha is often at or next to the p-value. Another script checks large samples against closed formulas. A third builds the program around a generator that raises an exception, exits, or gives something that isn't a p-value.
