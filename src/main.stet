@@ -1,4 +1,4 @@
-// recheck [FILE]
+// recheck [--changed] [FILE]
 //
 // Solves each rank-sum exercise in the file exactly, and compares that with its old answer key.
 import cli
@@ -13,7 +13,10 @@ import ./report
 
 // Rechecks rank-sum exercises by exact counting. FILE is a CSV file with the columns name, first,
 // second, alternative and alpha. Without it, standard input is read.
-data Options { file: cli.File? }
+data Options {
+  file: cli.File?,
+  changed: Bool,  // leave out the exercises whose conclusion stands
+}
 
 Options is cli.Cli { file as "FILE" }
 
@@ -62,6 +65,7 @@ fn run(options: Options) {
   var changed_names = List<Text>()
   for exercise in all {
     checked = check_exercise(exercise)
+    if options.changed and checked.change is none { continue }
     print("{report.describe(exercise, checked)}\n")
     if checked.change is not none { changed_names.push(exercise.row.name) }
   }

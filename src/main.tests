@@ -46,6 +46,48 @@ test "a trial's p-value just above alpha isn't shown as alpha" with scenarios {
   })
 }
 
+const four_exercises = """
+  name,first,second,alternative,alpha
+  Seedlings,12.1 13.4 11.8 12.9 13.0,14.2 15.1 13.8 14.9 13.2,less,0.05
+  Reaction times,0.31 0.28 0.35,0.41 0.39 0.44,two-sided,0.05
+  Hours of sleep,6 7 9 6 9 4,5 5 5,greater,0.05
+  Taste,5 4 5 7,7 5 9 7,two-sided,0.05
+
+  """
+
+const seedlings = header + "Seedlings,12.1 13.4 11.8 12.9 13.0,14.2 15.1 13.8 14.9 13.2,less,0.05\n"
+
+test "--changed leaves out a conclusion that stands, but still counts it" with scenarios {
+  expected = """
+    Reaction times (two-sided, alpha 0.05): CHANGED by the approximation
+      old key     rank total 6  significant      p = 0.0495
+      new answer  rank total 6  not significant  p = 2/20 = 0.1000
+
+    Hours of sleep (greater, alpha 0.05): CHANGED by ties and the approximation together
+      old key            rank total 36  not significant  p = 0.0607
+      shared ranks only  rank total 36  not significant  p = 0.0560
+      exact count only   rank total 36  not significant  p = 7/84 = 0.0833
+      new answer         rank total 36  significant      p = 4/84 = 0.0476
+
+    Taste (two-sided, alpha 0.05): CHANGED by ties or the approximation, either alone
+      old key            rank total 11  significant      p = 0.0433
+      shared ranks only  rank total 13  not significant  p = 0.1292
+      exact count only   rank total 11  not significant  p = 4/70 = 0.0571
+      new answer         rank total 13  not significant  p = 20/70 = 0.2857
+
+    Changed: 3 of 4 exercises
+      Reaction times
+      Hours of sleep
+      Taste
+
+    """
+  with_tool(() => {
+    expect run_command("--changed", input: four_exercises) == CommandResult { stdout: expected }
+    expect run_command("--changed", input: seedlings)
+      == CommandResult { stdout: "Changed: 0 of 1 exercise\n" }
+  })
+}
+
 test "a mistake anywhere in the file stops the run before any answer" with scenarios {
   with_tool(() => {
     expect run_command("", input: quiz + "b,1 x,2,less,0.05\n") == CommandResult {
@@ -143,6 +185,7 @@ fn expect_stop_at_quiz(problem: Str) {
   stderr = "recheck: Quiz: the old generator {problem}\n"
   with_tool(() => {
     expect run_command("", input: input) == CommandResult { exit_code: 3, stdout, stderr }
+    expect run_command("--changed", input: input) == CommandResult { exit_code: 3, stderr }
   })
 }
 
