@@ -48,37 +48,60 @@ pub fn answer(ranking: Ranking, alternative: Alternative, alpha: Fraction) -> An
     == (result.p.numerator.value() * alpha.denominator.value()
       <= alpha.numerator.value() * result.p.denominator.value())
 
-  p = p_value(ranking, alternative)
-  Answer { doubled_total: ranking.first_total, p, is_significant: not alpha.is_below(p) }
+  Totals(ranking, alternative).answer(alpha)
 }
 
-fn p_value(ranking: Ranking, alternative: Alternative) -> Fraction {
-  claim result.numerator.value() == unusual_groups(ranking, alternative, ranking.ranks.sum() + 1)
-  claim result.denominator.value() == choose(ranking.ranks.size, ranking.first_size)
-  claim 0 <= result.numerator.value() <= result.denominator.value()
+// A total that some group reaches. The more unusual it is, the higher its extremity.
+pub data Total { doubled: Int, groups: Nat, extremity: Int }
 
-  by_total = counts.by_total(ranking.ranks, ranking.first_size)
-  pool_size = ranking.ranks.size
-  scaled_mean = ranking.first_size * ranking.ranks.sum()
-  observed_distance = (ranking.first_total * pool_size - scaled_mean).abs()
+// Every total that some group reaches, lowest first.
+pub type Totals {
+  pub readonly ranking: Ranking,
+  pub readonly alternative: Alternative,
+  pub readonly reached: List<Total>,
+}
 
+pub fn Totals.new(ranking: Ranking, alternative: Alternative) -> Totals {
+  var reached = List<Total>()
+  for doubled, groups in counts.by_total(ranking.ranks, ranking.first_size) {
+    if groups.is_zero() { continue }
+    extremity = extremity_of(doubled, ranking, alternative)
+    reached.push(Total { doubled, groups, extremity })
+  }
+
+  Totals { ranking, alternative, reached }
+}
+
+fn extremity_of(total: Int, ranking: Ranking, alternative: Alternative) -> Int {
+  match alternative {
+    :less => -total
+    :greater => total
+    :two_sided => (total * ranking.ranks.size - ranking.first_size * ranking.ranks.sum()).abs()
+  }
+}
+
+pub fn Totals.observed_extremity(self) -> Int {
+  extremity_of(@ranking.first_total, @ranking, @alternative)
+}
+
+// The share of groups that have at least this extremity, which is the p-value of a total that has
+// it.
+pub fn Totals.tail(self, extremity: Int) -> Fraction {
   var unusual = Nat.zero(), all = Nat.zero()
-  for total, count in by_total {
-    invariant unusual.value() == unusual_groups(ranking, alternative, total)
-    invariant unusual.value() <= all.value() == counts.sum_of(by_total[..total])
-
-    is_in_tail = match alternative {
-      :less => total <= ranking.first_total
-      :greater => total >= ranking.first_total
-      :two_sided => (total * pool_size - scaled_mean).abs() >= observed_distance
-    }
-
-    if is_in_tail { unusual = unusual.add(count) }
-    all = all.add(count)
+  for total in @reached {
+    if total.extremity >= extremity { unusual = unusual.add(total.groups) }
+    all = all.add(total.groups)
   }
 
   Fraction { numerator: unusual.to_integer(), denominator: all.to_integer() }
 }
+
+pub fn Totals.answer(self, alpha: Fraction) -> Answer {
+  p = @tail(@observed_extremity())
+  Answer { doubled_total: @ranking.first_total, p, is_significant: is_significant(p, alpha) }
+}
+
+fn is_significant(p: Fraction, alpha: Fraction) -> Bool { not alpha.is_below(p) }
 
 // **Reordering a sample never changes the new answer.**
 pub proof fn order_is_ignored(

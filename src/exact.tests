@@ -33,6 +33,16 @@ test "the published critical value for samples of 10 and 10 is a total of 78" {
   ).is_significant
 }
 
+test "only the totals that some group reaches are listed" {
+  totals = Totals(Ranking.shared(numbers("2 2"), numbers("1 3 3")), :less)
+  expect totals.reached.map(total => "{total.doubled}:{total.groups}").join(" ")
+    == "7:2 10:1 11:2 14:4 18:1"
+}
+
+fn p_value(ranking: Ranking, alternative: Alternative) -> Fraction {
+  answer(ranking, alternative, number("0.05")).p
+}
+
 test "the observed group always counts, so p is never 0" (first: Scores, second: Scores) {
   ranking = Ranking.shared(values(first), values(second))
   expect Fraction(0, 1).is_below(p_value(ranking, each(Alternative.all)))
