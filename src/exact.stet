@@ -101,6 +101,13 @@ pub fn Totals.answer(self, alpha: Fraction) -> Answer {
   Answer { doubled_total: @ranking.first_total, p, is_significant: is_significant(p, alpha) }
 }
 
+// The lowest extremity of a significant total, or none if no total is significant.
+pub fn Totals.critical_extremity(self, alpha: Fraction) -> Int? {
+  // A p-value only falls as the extremity rises, so a binary search needs few of them.
+  rising = @reached.map(total => total.extremity).sorted()
+  rising.get(rising.partition_point(extremity => not is_significant(@tail(extremity), alpha)))
+}
+
 fn is_significant(p: Fraction, alpha: Fraction) -> Bool { not alpha.is_below(p) }
 
 // **Reordering a sample never changes the new answer.**
