@@ -77,8 +77,10 @@ pub fn Ranking.in_input_order(first: [Fraction], second: [Fraction]) -> Ranking 
   }
 }
 
-// The average rank total over all groups of the first sample's size, not doubled.
-pub fn Ranking.mean(self) -> F64 { F64(@first_size * (@ranks.size + 1)) / 2 }
+// The average rank total over all groups of the first sample's size.
+pub fn Ranking.doubled_mean(self) -> Int { @first_size * (@ranks.size + 1) }
+
+pub fn Ranking.mean(self) -> F64 { F64(@doubled_mean()) / 2 }
 
 // The variance of those totals, which ties make smaller.
 pub fn Ranking.variance(self) -> F64 {

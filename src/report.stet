@@ -10,8 +10,6 @@ import ./generator { Estimate, Key }
 import ./recheck { Cause, Recheck }
 
 pub fn describe(exercise: Exercise, checked: Recheck) -> Text {
-  name = printf.replace_control_chars(exercise.row.name)
-  heading = "{name} ({exercise.alternative.word}, alpha {exercise.row.alpha})"
   verdict = if checked.change is some(change) {
     "CHANGED by {blame(change.cause)}"
   } else {
@@ -26,7 +24,12 @@ pub fn describe(exercise: Exercise, checked: Recheck) -> Text {
   }
 
   lines.push(exact_line("new answer", checked.answer, exercise.alpha))
-  "{heading}: {verdict}\n{unicode.format_table(lines, [])}"
+  "{heading(exercise)}: {verdict}\n{unicode.format_table(lines, [])}"
+}
+
+pub fn heading(exercise: Exercise) -> Text {
+  name = printf.replace_control_chars(exercise.row.name)
+  "{name} ({exercise.alternative.word}, alpha {exercise.row.alpha})"
 }
 
 table blame(cause: Cause) -> Str {
@@ -54,16 +57,22 @@ fn curve_line(doubled_total: Int, estimate: Estimate, alpha: Fraction) -> List<T
 }
 
 fn exact_line(label: Str, answer: exact.Answer, alpha: Fraction) -> List<Text> {
-  p = "{answer.p.numerator}/{answer.p.denominator} = {decimal_text(answer.p, alpha)}"
-  line(label, answer.doubled_total, p, answer.is_significant)
+  line(label, answer.doubled_total, exact_text(answer.p, alpha), answer.is_significant)
+}
+
+pub fn exact_text(p: Fraction, alpha: Fraction) -> Text {
+  "{p.numerator}/{p.denominator} = {decimal_text(p, alpha)}"
 }
 
 fn line(label: Str, doubled_total: Int, p: Str, is_significant: Bool) -> List<Text> {
-  conclusion = if is_significant { "significant" } else { "not significant" }
-  ["  {label}", "rank total {halved(doubled_total)}", conclusion, "p = {p}"]
+  ["  {label}", "rank total {halved(doubled_total)}", conclusion(is_significant), "p = {p}"]
 }
 
-fn halved(doubled: Int) -> Text {
+pub fn conclusion(is_significant: Bool) -> Str {
+  if is_significant { "significant" } else { "not significant" }
+}
+
+pub fn halved(doubled: Int) -> Text {
   if doubled % 2 == 0 { "{doubled / 2}" } else { "{doubled / 2}.5" }
 }
 

@@ -1,0 +1,86 @@
+// Words a worked key, in the report's style.
+import unicode
+import ./exercises { Exercise }
+import ./fractions { Fraction }
+import ./ranks { Ranking }
+import ./report { exact_text, halved }
+import ./ties { Tie }
+import ./worked { Region, TotalRow, WorkedKey }
+
+pub fn describe(exercise: Exercise) -> Text {
+  values = ties.list(exercise.first, exercise.second)
+  ranking = Ranking.shared(exercise.first, exercise.second)
+  key = WorkedKey(ranking, exercise.alternative, exercise.alpha)
+  "{report.heading(exercise)}\n{working(values, ranking, key, exercise.alpha)}"
+}
+
+fn working(values: [Tie], ranking: Ranking, key: WorkedKey, alpha: Fraction) -> Text {
+  answer = key.answer
+  value_table(values)
+    + "  Rank total: {rank_sum(values, answer.doubled_total)}\n"
+    + "  Groups: {answer.p.denominator}, with average total {halved(ranking.doubled_mean())}\n"
+    + total_table(key.rows)
+    + region_lines(key.region, alpha)
+    + "  Answer: {report.conclusion(answer.is_significant)}, p = {exact_text(answer.p, alpha)}\n"
+}
+
+fn value_table(values: [Tie]) -> Text {
+  var lines: List<List<Text>> = [["  value", "first", "second", "places", "rank"]]
+  for tie in values {
+    lines.push([
+      "  {plain_decimal(tie.value)}",
+      "{tie.in_first}",
+      "{tie.in_second}",
+      span("{tie.first_place}", "{tie.last_place}"),
+      halved(tie.doubled_rank()),
+    ])
+  }
+
+  unicode.format_table(lines, [])
+}
+
+// A value's denominator is a power of ten, since it was read from a decimal.
+fn plain_decimal(value: Fraction) -> Text {
+  places = value.denominator.decimal().size - 1
+  if places == 0 { return value.numerator.decimal() }
+
+  sign = if value.numerator.negative { "-" } else { "" }
+  digits = value.numerator.magnitude.decimal().pad_start(places + 1, '0')
+  point = digits.size - places
+  "{sign}{digits[..point]}.{digits[point..]}".without_trailing_zeros()
+}
+
+fn rank_sum(values: [Tie], doubled_total: Int) -> Text {
+  terms = values.flat_map(tie => List.filled(tie.in_first, halved(tie.doubled_rank())))
+  if terms.size == 1 { terms[0] } else { "{terms.join(" + ")} = {halved(doubled_total)}" }
+}
+
+fn total_table(rows: [TotalRow]) -> Text {
+  var lines: List<List<Text>> = [["  total", "groups", "counted", "significant"]]
+  for row in rows {
+    lines.push([
+      "  {span(halved(row.lowest), halved(row.highest))}",
+      "{row.groups}",
+      row.counted.name,
+      if row.is_significant { "yes" } else { "no" },
+    ])
+  }
+
+  unicode.format_table(lines, [])
+}
+
+fn span(lowest: Str, highest: Str) -> Text {
+  if lowest == highest { lowest } else { "{lowest} to {highest}" }
+}
+
+fn region_lines(region: Region, alpha: Fraction) -> Text {
+  match region {
+    :empty(p) => "  Significant totals: none\n  Smallest possible p: {exact_text(p, alpha)}\n"
+    :tails(tails) => {
+      var sides = List<Text>()
+      if tails.at_most is some(total) { sides.push("{halved(total)} or less") }
+      if tails.at_least is some(total) { sides.push("{halved(total)} or more") }
+      "  Significant totals: {sides.join(", ")}\n  True size: {exact_text(tails.true_size, alpha)}\n"
+    }
+  }
+}
