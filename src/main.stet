@@ -1,6 +1,7 @@
-// recheck [--changed] [FILE]
+// recheck [--worked] [--changed] [FILE]
 //
-// Solves each rank-sum exercise in the file exactly, and compares that with its old answer key.
+// Solves each rank-sum exercise in the file exactly, and compares that with its old answer key,
+// or writes a worked key to replace it.
 import cli
 import glue
 import io
@@ -10,11 +11,13 @@ import ./exercises { Exercise }
 import ./generator
 import ./recheck { Recheck }
 import ./report
+import ./worked_text
 
 // Rechecks rank-sum exercises by exact counting. FILE is a CSV file with the columns name, first,
 // second, alternative and alpha. Without it, standard input is read.
 data Options {
   file: cli.File?,
+  worked: Bool,   // print a worked key for each exercise instead of the report
   changed: Bool,  // leave out the exercises whose conclusion stands
 }
 
@@ -57,20 +60,42 @@ fn check_exercise(exercise: Exercise) -> Recheck {
   }
 }
 
-fn run(options: Options) {
-  // The report has no way round the claim above about `io.write_stdout`.
-  claim never uses Console except [io.write_stdout]
-
-  all = read_exercises(options.file)
+fn print_report(all: [Exercise], is_changed_only: Bool) {
   var changed_names = List<Text>()
   for exercise in all {
     checked = check_exercise(exercise)
-    if options.changed and checked.change is none { continue }
+    if is_changed_only and checked.change is none { continue }
     print("{report.describe(exercise, checked)}\n")
     if checked.change is not none { changed_names.push(exercise.row.name) }
   }
 
   print(report.summary(changed_names, all.size))
+}
+
+fn print_worked_keys(all: [Exercise], is_changed_only: Bool) {
+  var separator = ""
+  for exercise in all {
+    if is_changed_only and check_exercise(exercise).change is none { continue }
+    print("{separator}{worked_text.describe(exercise)}")
+    separator = "\n"
+  }
+}
+
+fn run(options: Options) {
+  // The report has no way round the claim above about `io.write_stdout`.
+  claim never uses Console except [io.write_stdout]
+
+  // **--worked alone never asks the generator.**
+  claim if options.worked and not options.changed {
+    generator.Generator.answer never called and generator.Generator.bell_curve never called
+  }
+
+  all = read_exercises(options.file)
+  if options.worked {
+    print_worked_keys(all, options.changed)
+  } else {
+    print_report(all, options.changed)
+  }
 }
 
 fn main() -> u8 {

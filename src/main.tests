@@ -1,5 +1,5 @@
 // These tests run the real main on a simulated machine.
-import server/scenarios { CommandResult, run_command, start_command }
+import server/scenarios { CommandResult, run_command, start_command, write_file }
 import ./generator { RawEstimate, Generator, RawKey }
 import ./helpers { exercise }
 
@@ -88,6 +88,180 @@ test "--changed leaves out a conclusion that stands, but still counts it" with s
   })
 }
 
+test "--worked puts a blank line between keys, and has no summary" with scenarios {
+  week = """
+    name,first,second,alternative,alpha
+    Both sides,0.31 0.28 0.35,0.41 0.39 0.44,two-sided,0.1
+    One side,5 4,1 1 1 1 1 2,two-sided,0.05
+
+    """
+  expected = """
+    Both sides (two-sided, alpha 0.1)
+      value  first  second  places  rank
+      0.28   1      0       1       1
+      0.31   1      0       2       2
+      0.35   1      0       3       3
+      0.39   0      1       4       4
+      0.41   0      1       5       5
+      0.44   0      1       6       6
+      Rank total: 1 + 2 + 3 = 6
+      Groups: 20, with average total 10.5
+      total  groups  counted   significant
+      6      1       observed  yes
+      7      1       no        no
+      8      2       no        no
+      9      3       no        no
+      10     3       no        no
+      11     3       no        no
+      12     3       no        no
+      13     2       no        no
+      14     1       no        no
+      15     1       yes       yes
+      Significant totals: 6 or less, 15 or more
+      True size: 2/20 = 0.1000
+      Answer: significant, p = 2/20 = 0.1000
+
+    One side (two-sided, alpha 0.05)
+      value  first  second  places  rank
+      1      0      5       1 to 5  3
+      2      0      1       6       6
+      4      1      0       7       7
+      5      1      0       8       8
+      Rank total: 7 + 8 = 15
+      Groups: 28, with average total 9
+      total  groups  counted   significant
+      6      10      no        no
+      9      5       no        no
+      10     5       no        no
+      11     5       no        no
+      13     1       no        no
+      14     1       no        no
+      15     1       observed  yes
+      Significant totals: 15 or more
+      True size: 1/28 = 0.0357
+      Answer: significant, p = 1/28 = 0.0357
+
+    """
+  with_tool(() => {
+    write_file("week.csv", week)
+    expect run_command("--worked week.csv") == CommandResult { stdout: expected }
+    expect run_command("--worked", input: header) == CommandResult {}
+  })
+}
+
+test "with both options, only the changed exercises get keys" with scenarios {
+  expected = """
+    Reaction times (two-sided, alpha 0.05)
+      value  first  second  places  rank
+      0.28   1      0       1       1
+      0.31   1      0       2       2
+      0.35   1      0       3       3
+      0.39   0      1       4       4
+      0.41   0      1       5       5
+      0.44   0      1       6       6
+      Rank total: 1 + 2 + 3 = 6
+      Groups: 20, with average total 10.5
+      total  groups  counted   significant
+      6      1       observed  no
+      7      1       no        no
+      8      2       no        no
+      9      3       no        no
+      10     3       no        no
+      11     3       no        no
+      12     3       no        no
+      13     2       no        no
+      14     1       no        no
+      15     1       yes       no
+      Significant totals: none
+      Smallest possible p: 2/20 = 0.1000
+      Answer: not significant, p = 2/20 = 0.1000
+
+    Hours of sleep (greater, alpha 0.05)
+      value  first  second  places  rank
+      4      1      0       1       1
+      5      0      3       2 to 4  3
+      6      2      0       5 to 6  5.5
+      7      1      0       7       7
+      9      2      0       8 to 9  8.5
+      Rank total: 1 + 5.5 + 5.5 + 7 + 8.5 + 8.5 = 36
+      Groups: 84, with average total 30
+      total  groups  counted   significant
+      21     1       no        no
+      22.5   2       no        no
+      24     4       no        no
+      25     3       no        no
+      25.5   2       no        no
+      26.5   6       no        no
+      27     2       no        no
+      28     12      no        no
+      28.5   2       no        no
+      29.5   6       no        no
+      30     4       no        no
+      30.5   6       no        no
+      31     3       no        no
+      31.5   2       no        no
+      32     3       no        no
+      32.5   6       no        no
+      33     1       no        no
+      33.5   6       no        no
+      34     3       no        no
+      35.5   6       no        no
+      36     1       observed  yes
+      38     3       yes       yes
+      Significant totals: 36 or more
+      True size: 4/84 = 0.0476
+      Answer: significant, p = 4/84 = 0.0476
+
+    Taste (two-sided, alpha 0.05)
+      value  first  second  places  rank
+      4      1      0       1       1
+      5      2      1       2 to 4  3
+      7      1      2       5 to 7  6
+      9      0      1       8       8
+      Rank total: 1 + 3 + 3 + 6 = 13
+      Groups: 70, with average total 18
+      total  groups  counted   significant
+      10     1       yes       yes
+      13     9       observed  no
+      15     6       no        no
+      16     9       no        no
+      17     1       no        no
+      18     18      no        no
+      19     1       no        no
+      20     9       no        no
+      21     6       no        no
+      23     9       yes       no
+      26     1       yes       yes
+      Significant totals: 10 or less, 26 or more
+      True size: 2/70 = 0.0286
+      Answer: not significant, p = 20/70 = 0.2857
+
+    """
+  with_tool(() => {
+    expect run_command("--changed --worked", input: four_exercises)
+      == CommandResult { stdout: expected }
+    expect run_command("--worked --changed", input: seedlings) == CommandResult {}
+  })
+}
+
+test "a mistake stops the run before any worked key" with scenarios {
+  with_tool(() => {
+    input = header + "Eggs,2 2,1 3 3,less,0.2\nTypo,1 x,2,less,0.05\n"
+    expect run_command("--worked", input: input) == CommandResult {
+      exit_code: 1,
+      stderr: "recheck: line 3: \"x\" in the first sample isn't a number\n",
+    }
+  })
+}
+
+test "the help describes both options" with scenarios {
+  with_tool(() => {
+    help = run_command("--help").stdout
+    expect help.lines().any(line => line.contains("--worked") and line.contains("a worked key"))
+    expect help.lines().any(line => line.contains("--changed") and line.contains("leave out"))
+  })
+}
+
 test "a mistake anywhere in the file stops the run before any answer" with scenarios {
   with_tool(() => {
     expect run_command("", input: quiz + "b,1 x,2,less,0.05\n") == CommandResult {
@@ -108,14 +282,16 @@ test "a missing file or a wrong option exits with 2" with scenarios {
 
 test "a name can't control the terminal" with scenarios {
   with_tool(() => {
-    expect run_command("", input: header + "\"a\u{1b}[2J\nb\",1,2,less,0.05").stdout
-      .starts_with("a\u{fffd}[2J\u{fffd}b (")
+    expect run_command(
+      each("", "--worked"),
+      input: header + "\"a\u{1b}[2J\nb\",1,2,less,0.05",
+    ).stdout.starts_with("a\u{fffd}[2J\u{fffd}b (")
   })
 }
 
 test "lost output exits with 3" with scenarios {
   with_tool(() => {
-    process = start_command("quiz.csv")
+    process = start_command(each("quiz.csv", "--worked quiz.csv"))
     process.close_output()
     expect process.wait_for_exit(1m) == 3
   })
@@ -192,6 +368,23 @@ fn expect_stop_at_quiz(problem: Str) {
 test "a generator that fails in a trial stops the report there" with scenarios {
   with Generator = ScriptedGenerator { key: quiz_key, trial: none } {
     expect_stop_at_quiz("failed: math domain error")
+  }
+}
+
+test "a failing generator stops the worked keys only with --changed" with scenarios {
+  // The first exercise's key is wrongly significant, and the quiz gets that key's rank total.
+  before = header + "Before,1,2,less,0.05\n"
+  input = before + "Quiz,6 3 5 6 7,9 6 7 6 6 7,less,0.05\nAfter,1,2,less,0.05\n"
+  with Generator = ScriptedGenerator { key: RawKey { ..quiz_key, total: 1 }, trial: none } {
+    with_tool(() => {
+      all = run_command("--worked", input: input)
+      expect all.exit_code == 0 and all.stdout.count("Answer:") == 3
+      expect run_command("--worked --changed", input: input) == CommandResult {
+        exit_code: 3,
+        stdout: run_command("--worked", input: before).stdout,
+        stderr: "recheck: Quiz: the old generator gave the rank total 1, and not 18\n",
+      }
+    })
   }
 }
 
