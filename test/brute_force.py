@@ -129,21 +129,26 @@ def new_answers(report):
     return [line.split() for line in report.splitlines() if line.startswith("  new answer")]
 
 
-rng = random.Random(1)
-program = [os.environ["PROGRAM"]]
-exercises = [random_exercise(rng) for _ in range(1500)] + [varied_exercise(rng) for _ in range(1500)]
-report = run(program, exercises)
-*blocks, summary = report.split("\n\n")
-key_lines = run([sys.executable, GENERATOR], exercises).splitlines()
+def main():
+    rng = random.Random(1)
+    program = [os.environ["PROGRAM"]]
+    exercises = [random_exercise(rng) for _ in range(1500)] + [varied_exercise(rng) for _ in range(1500)]
+    report = run(program, exercises)
+    *blocks, summary = report.split("\n\n")
+    key_lines = run([sys.executable, GENERATOR], exercises).splitlines()
 
-verdicts = [check(*parts) for parts in zip(exercises, blocks, key_lines, strict=True)]
-assert set(VERDICTS.values()) <= set(verdicts), Counter(verdicts)
-for label in "shared ranks only", "exact count only", "new answer":
-    assert re.search(label + r".* = 0\.\d{5}", report), f"no {label} needed more than four places"
-changed = [f"  {number}" for number, verdict in enumerate(verdicts) if verdict in VERDICTS.values()]
-assert summary.splitlines() == [f"Changed: {len(changed):,} of {len(exercises):,} exercises", *changed]
+    verdicts = [check(*parts) for parts in zip(exercises, blocks, key_lines, strict=True)]
+    assert set(VERDICTS.values()) <= set(verdicts), Counter(verdicts)
+    for label in "shared ranks only", "exact count only", "new answer":
+        assert re.search(label + r".* = 0\.\d{5}", report), f"no {label} needed more than four places"
+    changed = [f"  {number}" for number, verdict in enumerate(verdicts) if verdict in VERDICTS.values()]
+    assert summary.splitlines() == [f"Changed: {len(changed):,} of {len(exercises):,} exercises", *changed]
 
-for first, second, _, _ in exercises:
-    rng.shuffle(first)
-    rng.shuffle(second)
-assert new_answers(run(program, exercises)) == new_answers(report)
+    for first, second, _, _ in exercises:
+        rng.shuffle(first)
+        rng.shuffle(second)
+    assert new_answers(run(program, exercises)) == new_answers(report)
+
+
+if __name__ == "__main__":
+    main()

@@ -6,11 +6,21 @@ import subprocess
 from math import comb
 
 
+def run(text, *options):
+    return subprocess.run([os.environ["PROGRAM"], *options], input=text, check=True, capture_output=True, text=True).stdout
+
+
 def exact_p(first, second, alternative):
     row = f"large,{' '.join(map(str, first))},{' '.join(map(str, second))},{alternative},0.05"
     text = f"name,first,second,alternative,alpha\n{row}\n"
-    report = subprocess.run([os.environ["PROGRAM"]], input=text, check=True, capture_output=True, text=True).stdout
-    return tuple(map(int, re.search(r"new answer.* p = (\d+)/(\d+)", report).groups()))
+    unusual, count = map(int, re.search(r"new answer.* p = (\d+)/(\d+)", run(text)).groups())
+
+    key = run(text, "--worked")
+    rows = re.findall(r"(\d+) +(observed|yes|no) +(?:yes|no)\n", key)
+    assert sum(int(groups) for groups, _ in rows) == count
+    assert sum(int(groups) for groups, counted in rows if counted != "no") == unusual
+    assert f" p = {unusual}/{count} = " in key.splitlines()[-1]
+    return unusual, count
 
 
 assert exact_p(range(100), range(100, 200), "two-sided") == (2, comb(200, 100))

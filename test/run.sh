@@ -1,7 +1,10 @@
 #!/bin/sh
-# Runs the built program, $PROGRAM, on the teacher's exercises.
+# Runs the built program, $PROGRAM, on the teacher's exercises, and on her examples of worked keys.
 set -e
 here=$(dirname "$0")
 
 "$PROGRAM" "$here/../exercises.csv" > report
 diff "$here/exercises.out" report
+
+"$PROGRAM" --worked "$here/worked.csv" > keys
+diff "$here/worked.out" keys
