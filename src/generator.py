@@ -1,13 +1,20 @@
-"""The Python side of generator.stet. It only passes calls on to the teacher's generator."""
-import answer_key
+"""The Python side of generator.stet. It only passes calls on to the teacher's generator.
+
+Each call imports the generator itself. This file is loaded before main starts, so an import at
+the top would let a generator that can't load stop even --worked, which doesn't need it.
+"""
 from stet import RawEstimate, RawKey
 
 
 def answer(first: str, second: str, alternative: str, alpha: str) -> RawKey:
+    import answer_key
+
     key = answer_key.answer(first.split(), second.split(), alternative, alpha)
     return RawKey(key.total, RawEstimate(key.p, key.significant))
 
 
 def bell_curve(total: float, mean: float, variance: float, alternative: str, alpha: str) -> RawEstimate:
+    import answer_key
+
     p = answer_key.bell_curve_p(total, mean, variance, alternative)
     return RawEstimate(p, answer_key.is_significant(p, alpha))

@@ -46,21 +46,39 @@ Before (less, alpha 0.1): the conclusion stands
 
 """
 
+
+def build(patch):
+    Path("legacy/answer_key.py").write_text((PROJECT / "legacy/answer_key.py").read_text() + patch)
+    run = subprocess.run(["stet", "build", "src/main.stet", "--dev", "-o", "faulty"], capture_output=True, text=True)
+    assert run.returncode == 0, run.stderr
+
+
+def outcome(text, *options):
+    run = subprocess.run(["./faulty", *options], input=text, capture_output=True, text=True)
+
+    # After a crash, the lines above the last are the runtime's own account of it.
+    return run.returncode, run.stdout, run.stderr.splitlines()[-1:]
+
+
+def check(text, report, message):
+    assert outcome(text) == (3, report, [message]), (text, outcome(text))
+    assert outcome(text, "--worked", "--changed") == (3, "", [message]), text
+    exit_code, keys, errors = outcome(text, "--worked")
+    assert (exit_code, keys.count("Answer:"), errors) == (0, 3, []), text
+
+
 for folder in "src", "legacy":
     shutil.copytree(PROJECT / folder, folder)
 for file in "package.stet", "requirements.txt":
     shutil.copyfile(PROJECT / file, file)
-with open("legacy/answer_key.py", "a") as generator:
-    generator.write(PATCH)
-build = subprocess.run(["stet", "build", "src/main.stet", "--dev", "-o", "faulty"], capture_output=True, text=True)
-assert build.returncode == 0, build.stderr
 
+build(PATCH)
 for stage in 1, 2:
-    for number, (code, problem) in enumerate(FAULTS):
+    for number, (_, problem) in enumerate(FAULTS):
         quiz = f"Quiz,6 3 5 6 7,9 6 7 6 6 7,less,0.05{stage}{number}"
         text = f"name,first,second,alternative,alpha\nBefore,1,2,less,0.1\n{quiz}\nAfter,1,2,less,0.1\n"
-        run = subprocess.run(["./faulty"], input=text, capture_output=True, text=True)
+        check(text, BEFORE, f"recheck: Quiz: the old generator {problem}")
 
-        # After a crash, the lines above the last are the runtime's own account of it.
-        actual = run.returncode, run.stdout, run.stderr.splitlines()[-1:]
-        assert actual == (3, BEFORE, [f"recheck: Quiz: the old generator {problem}"]), (stage, code, run)
+# This generator exits as it's loaded.
+build("sys.exit(0)")
+check(text, "", f"recheck: Before: the old generator {CRASHED}")
