@@ -21,25 +21,41 @@ spec fn distance(total: Int, ranking: Ranking) -> Int {
   max(offset, -offset)
 }
 
-spec fn is_unusual(total: Int, ranking: Ranking, alternative: Alternative) -> Bool {
+// Whether `total` would count toward the p-value if the first sample's total were `observed`.
+pub spec fn is_unusual(
+  total: Int,
+  observed: Int,
+  ranking: Ranking,
+  alternative: Alternative,
+) -> Bool {
   match alternative {
-    :less => total <= ranking.first_total
-    :greater => total >= ranking.first_total
-    :two_sided => distance(total, ranking) >= distance(ranking.first_total, ranking)
+    :less => total <= observed
+    :greater => total >= observed
+    :two_sided => distance(total, ranking) >= distance(observed, ranking)
   }
 }
 
-spec fn unusual_groups(ranking: Ranking, alternative: Alternative, below_total: Int) -> Int {
-  if below_total <= 0 { return 0 }
-  total = below_total - 1
+// The numerator of that p-value.
+pub spec fn unusual_groups(observed: Int, ranking: Ranking, alternative: Alternative) -> Int {
+  unusual_groups_below(ranking.ranks.sum() + 1, observed, ranking, alternative)
+}
+
+spec fn unusual_groups_below(
+  limit: Int,
+  observed: Int,
+  ranking: Ranking,
+  alternative: Alternative,
+) -> Int {
+  if limit <= 0 { return 0 }
+  total = limit - 1
   groups = ways(ranking.ranks, ranking.first_size, total)
-  unusual_groups(ranking, alternative, total)
-    + if is_unusual(total, ranking, alternative) { groups } else { 0 }
+  unusual_groups_below(total, observed, ranking, alternative)
+    + if is_unusual(total, observed, ranking, alternative) { groups } else { 0 }
 }
 
 pub fn answer(ranking: Ranking, alternative: Alternative, alpha: Fraction) -> Answer {
   claim result.doubled_total == ranking.first_total
-  claim result.p.numerator.value() == unusual_groups(ranking, alternative, ranking.ranks.sum() + 1)
+  claim result.p.numerator.value() == unusual_groups(ranking.first_total, ranking, alternative)
   claim result.p.denominator.value() == choose(ranking.ranks.size, ranking.first_size)
   claim 0 <= result.p.numerator.value() <= result.p.denominator.value()
 
@@ -60,19 +76,73 @@ pub type Totals {
   pub readonly alternative: Alternative,
   pub readonly reached: List<Total>,
 }
+  claim every total in @reached { total.is_true_of(@ranking, @alternative) }
+  claim every later in 0..@reached.size, earlier in 0..later {
+    @reached[earlier].doubled < @reached[later].doubled
+  }
+  claim every doubled: Int {
+    if ways(@ranking.ranks, @ranking.first_size, doubled) > 0 {
+      any total in @reached { total.doubled == doubled }
+    }
+  }
+  claim @reached.sum(total => total.groups.value())
+    == choose(@ranking.ranks.size, @ranking.first_size)
+  claim every observed: Int {
+    groups_from(extremity(observed, @ranking, @alternative), @reached)
+      == unusual_groups(observed, @ranking, @alternative)
+  }
+
+pub spec fn Total.is_true_of(self, ranking: Ranking, alternative: Alternative) -> Bool {
+  0 < @groups.value() == ways(ranking.ranks, ranking.first_size, @doubled)
+    and @extremity == extremity(@doubled, ranking, alternative)
+}
+
+pub spec fn extremity(total: Int, ranking: Ranking, alternative: Alternative) -> Int {
+  match alternative {
+    :less => -total
+    :greater => total
+    :two_sided => distance(total, ranking)
+  }
+}
+
+pub spec fn groups_from(lowest_extremity: Int, totals: [Total]) -> Int {
+  totals.sum(total => if total.extremity >= lowest_extremity { total.groups.value() } else { 0 })
+}
 
 pub fn Totals.new(ranking: Ranking, alternative: Alternative) -> Totals {
   var reached = List<Total>()
-  for doubled, groups in counts.by_total(ranking.ranks, ranking.first_size) {
+  by_total = counts.by_total(ranking.ranks, ranking.first_size)
+  for doubled, groups in by_total {
+    invariant every total in reached {
+      total.doubled < doubled and total.is_true_of(ranking, alternative)
+    }
+
+    invariant every later in 0..reached.size, earlier in 0..later {
+      reached[earlier].doubled < reached[later].doubled
+    }
+
+    invariant every seen in 0..doubled {
+      if ways(ranking.ranks, ranking.first_size, seen) > 0 {
+        any total in reached { total.doubled == seen }
+      }
+    }
+
+    invariant reached.sum(total => total.groups.value()) == counts.sum_of(by_total[..doubled])
+    invariant every observed: Int {
+      groups_from(extremity(observed, ranking, alternative), reached)
+        == unusual_groups_below(doubled, observed, ranking, alternative)
+    }
+
     if groups.is_zero() { continue }
-    extremity = extremity_of(doubled, ranking, alternative)
-    reached.push(Total { doubled, groups, extremity })
+    reached.push(Total { doubled, groups, extremity: extremity_of(doubled, ranking, alternative) })
   }
 
   Totals { ranking, alternative, reached }
 }
 
 fn extremity_of(total: Int, ranking: Ranking, alternative: Alternative) -> Int {
+  claim result == extremity(total, ranking, alternative)
+
   match alternative {
     :less => -total
     :greater => total
@@ -86,10 +156,16 @@ pub fn Totals.observed_extremity(self) -> Int {
 
 // The share of groups that have at least this extremity, which is the p-value of a total that has
 // it.
-pub fn Totals.tail(self, extremity: Int) -> Fraction {
+pub fn Totals.tail(self, lowest_extremity: Int) -> Fraction {
+  claim result.numerator.value() == groups_from(lowest_extremity, @reached)
+  claim result.denominator.value() == choose(@ranking.ranks.size, @ranking.first_size)
+  claim 0 <= result.numerator.value() <= result.denominator.value()
+
   var unusual = Nat.zero(), all = Nat.zero()
-  for total in @reached {
-    if total.extremity >= extremity { unusual = unusual.add(total.groups) }
+  for at, total in @reached {
+    invariant all.value() == @reached[..at].sum(seen => seen.groups.value())
+
+    if total.extremity >= lowest_extremity { unusual = unusual.add(total.groups) }
     all = all.add(total.groups)
   }
 
@@ -105,7 +181,7 @@ pub fn Totals.answer(self, alpha: Fraction) -> Answer {
 pub fn Totals.critical_extremity(self, alpha: Fraction) -> Int? {
   // A p-value only falls as the extremity rises, so a binary search needs few of them.
   rising = @reached.map(total => total.extremity).sorted()
-  rising.get(rising.partition_point(extremity => not is_significant(@tail(extremity), alpha)))
+  rising.get(rising.partition_point(lowest => not is_significant(@tail(lowest), alpha)))
 }
 
 fn is_significant(p: Fraction, alpha: Fraction) -> Bool { not alpha.is_below(p) }
