@@ -53,6 +53,17 @@ spec fn unusual_groups_below(
     + if is_unusual(total, observed, ranking, alternative) { groups } else { 0 }
 }
 
+// The conclusion if the first sample's total were `observed`.
+pub spec fn would_be_significant(
+  observed: Int,
+  ranking: Ranking,
+  alternative: Alternative,
+  alpha: Fraction,
+) -> Bool {
+  unusual_groups(observed, ranking, alternative) * alpha.denominator.value()
+    <= alpha.numerator.value() * choose(ranking.ranks.size, ranking.first_size)
+}
+
 pub fn answer(ranking: Ranking, alternative: Alternative, alpha: Fraction) -> Answer {
   claim result.doubled_total == ranking.first_total
   claim result.p.numerator.value() == unusual_groups(ranking.first_total, ranking, alternative)
@@ -177,11 +188,53 @@ pub fn Totals.answer(self, alpha: Fraction) -> Answer {
   Answer { doubled_total: @ranking.first_total, p, is_significant: is_significant(p, alpha) }
 }
 
+// Whether the share of groups with at least this extremity is at most alpha.
+pub spec fn Totals.is_rare(self, lowest_extremity: Int, alpha: Fraction) -> Bool {
+  groups_from(lowest_extremity, @reached) * alpha.denominator.value()
+    <= alpha.numerator.value() * choose(@ranking.ranks.size, @ranking.first_size)
+}
+
+proof fn stays_rare(totals: Totals, low: Int, high: Int, alpha: Fraction) {
+  claim if low <= high and totals.is_rare(low, alpha) { totals.is_rare(high, alpha) }
+
+  prove if low <= high {
+    groups_from(high, totals.reached) <= groups_from(low, totals.reached)
+  }
+}
+
 // The lowest extremity of a significant total, or none if no total is significant.
 pub fn Totals.critical_extremity(self, alpha: Fraction) -> Int? {
+  claim every total in @reached {
+    @is_rare(total.extremity, alpha) == (result is some(lowest) and total.extremity >= lowest)
+  }
+
+  claim if result is some(lowest) {
+    any total in @reached { total.extremity == lowest }
+  }
+
   // A p-value only falls as the extremity rises, so a binary search needs few of them.
   rising = @reached.map(total => total.extremity).sorted()
-  rising.get(rising.partition_point(lowest => not is_significant(@tail(lowest), alpha)))
+  var low = 0, high = rising.size
+  while low < high {
+    invariant 0 <= low <= high <= rising.size
+    invariant if low > 0 { not @is_rare(rising[low - 1], alpha) }
+    invariant if high < rising.size { @is_rare(rising[high], alpha) }
+
+    middle = (low + high) / 2
+    if is_significant(@tail(rising[middle]), alpha) { high = middle } else { low = middle + 1 }
+  }
+
+  prove every at, lowest in rising { @is_rare(lowest, alpha) == (at >= low) } by {
+    if at < low {
+      stays_rare(self, lowest, rising[low - 1], alpha)
+    } else {
+      stays_rare(self, rising[low], lowest, alpha)
+    }
+  }
+
+  prove every total in @reached { rising.has(total.extremity) }
+
+  rising.get(low)
 }
 
 fn is_significant(p: Fraction, alpha: Fraction) -> Bool { not alpha.is_below(p) }

@@ -1,6 +1,7 @@
 // The numbers in a worked key, which shows how the new answer is reached.
 import big { Nat }
-import ./exact { Alternative, Answer, Total, Totals }
+import ./counts { choose, ways }
+import ./exact { Alternative, Answer, Totals, is_unusual, unusual_groups, would_be_significant }
 import ./fractions { Fraction }
 import ./ranks { Ranking }
 
@@ -21,7 +22,58 @@ pub type Region = tails(Tails) | empty(Fraction)
 // one.
 pub data Tails { at_most: Int?, at_least: Int?, true_size: Fraction }
 
+spec fn is_reached(total: Int, ranking: Ranking) -> Bool {
+  ways(ranking.ranks, ranking.first_size, total) > 0
+}
+
+spec fn groups_in(rows: [TotalRow]) -> Int { rows.sum(row => row.groups.value()) }
+
+spec fn counted_groups(rows: [TotalRow]) -> Int {
+  rows.sum(row => if row.counted is :no { 0 } else { row.groups.value() })
+}
+
+spec fn significant_groups(rows: [TotalRow]) -> Int {
+  rows.sum(row => if row.is_significant { row.groups.value() } else { 0 })
+}
+
+// So no total is in two rows.
+spec fn are_ascending(rows: [TotalRow]) -> Bool {
+  (every row in rows { row.lowest <= row.highest })
+    and every later in 0..rows.size, earlier in 0..later {
+      rows[earlier].highest < rows[later].lowest
+    }
+}
+
+spec fn has_row(rows: [TotalRow], total: Int, is_significant: Bool) -> Bool {
+  any row in rows {
+    row.lowest <= total <= row.highest and row.is_significant == is_significant
+  }
+}
+
 pub fn WorkedKey.new(ranking: Ranking, alternative: Alternative, alpha: Fraction) -> WorkedKey {
+  // **The key's answer is the report's.**
+  claim result.answer == exact.answer(ranking, alternative, alpha)
+
+  // **A total is called significant exactly when the new answer would be, if it were observed.**
+  claim are_ascending(result.rows)
+  claim every total: Int {
+    if is_reached(total, ranking) {
+      has_row(result.rows, total, would_be_significant(total, ranking, alternative, alpha))
+    }
+  }
+
+  // **The groups column adds up to the number of groups, and its counted rows to p's numerator.**
+  claim groups_in(result.rows) == choose(ranking.ranks.size, ranking.first_size)
+  claim counted_groups(result.rows) == result.answer.p.numerator.value()
+
+  // **The true size is the significant rows' share of the groups, and never exceeds alpha.**
+  claim (result.region is :tails(_)) == (significant_groups(result.rows) > 0)
+  claim if result.region is :tails(tails) {
+    tails.true_size.numerator.value() == significant_groups(result.rows)
+      and tails.true_size.denominator.value() == groups_in(result.rows)
+      and not alpha.less(tails.true_size)
+  }
+
   totals = Totals(ranking, alternative)
   critical = totals.critical_extremity(alpha)
   rows = row_per_total(totals, critical)
@@ -33,6 +85,21 @@ pub fn WorkedKey.new(ranking: Ranking, alternative: Alternative, alpha: Fraction
 }
 
 fn row_per_total(totals: Totals, critical: Int?) -> List<TotalRow> {
+  claim result.size == totals.reached.size
+  claim every at, total in totals.reached {
+    result[at].lowest == result[at].highest == total.doubled
+      and result[at].groups == total.groups
+      and result[at].is_significant == (critical is some(lowest) and total.extremity >= lowest)
+  }
+
+  claim groups_in(result) == totals.reached.sum(total => total.groups.value())
+  claim counted_groups(result) == exact.groups_from(
+    exact.extremity(totals.ranking.first_total, totals.ranking, totals.alternative),
+    totals.reached,
+  )
+  claim significant_groups(result)
+    == if critical is some(lowest) { exact.groups_from(lowest, totals.reached) } else { 0 }
+
   observed = totals.observed_extremity()
   totals.reached.map(total => TotalRow {
     lowest: total.doubled,
@@ -50,8 +117,28 @@ table counted_as(is_observed: Bool, is_as_unusual: Bool) -> Counted {
 }
 
 fn merged(rows: [TotalRow]) -> List<TotalRow> {
+  claim groups_in(result) == groups_in(rows)
+  claim counted_groups(result) == counted_groups(rows)
+  claim significant_groups(result) == significant_groups(rows)
+  claim if are_ascending(rows) { are_ascending(result) }
+  claim if are_ascending(rows) {
+    every row in rows { has_row(result, row.lowest, row.is_significant) }
+  }
+
   var runs = List<TotalRow>()
-  for row in rows {
+  for at, row in rows {
+    invariant groups_in(runs) == groups_in(rows[..at])
+    invariant counted_groups(runs) == counted_groups(rows[..at])
+    invariant significant_groups(runs) == significant_groups(rows[..at])
+    invariant if runs.size > 0 {
+      at > 0 and runs[runs.size - 1].highest == rows[at - 1].highest
+    }
+
+    invariant if are_ascending(rows) { are_ascending(runs) }
+    invariant if are_ascending(rows) {
+      every seen in rows[..at] { has_row(runs, seen.lowest, seen.is_significant) }
+    }
+
     if edit runs.last() is some(run)
         and run.counted == row.counted
         and run.is_significant == row.is_significant {
