@@ -116,6 +116,19 @@ pub spec fn extremity(total: Int, ranking: Ranking, alternative: Alternative) ->
   }
 }
 
+pub proof fn extremes_are_outside(
+  low: Int,
+  middle: Int,
+  high: Int,
+  ranking: Ranking,
+  alternative: Alternative,
+) {
+  require low <= middle <= high
+
+  claim extremity(middle, ranking, alternative)
+    <= max(extremity(low, ranking, alternative), extremity(high, ranking, alternative))
+}
+
 pub spec fn groups_from(lowest_extremity: Int, totals: [Total]) -> Int {
   totals.sum(total => if total.extremity >= lowest_extremity { total.groups.value() } else { 0 })
 }
@@ -186,6 +199,19 @@ pub fn Totals.tail(self, lowest_extremity: Int) -> Fraction {
 pub fn Totals.answer(self, alpha: Fraction) -> Answer {
   p = @tail(@observed_extremity())
   Answer { doubled_total: @ranking.first_total, p, is_significant: is_significant(p, alpha) }
+}
+
+pub fn Totals.smallest_p(self) -> Fraction {
+  claim result.denominator.value() == choose(@ranking.ranks.size, @ranking.first_size)
+  claim any total in @reached {
+    result.numerator.value() == groups_from(total.extremity, @reached)
+  }
+
+  claim every total in @reached {
+    result.numerator.value() <= groups_from(total.extremity, @reached)
+  }
+
+  @tail(@reached.map(total => total.extremity).max() else panic("there's always a group"))
 }
 
 // Whether the share of groups with at least this extremity is at most alpha.

@@ -50,6 +50,37 @@ spec fn has_row(rows: [TotalRow], total: Int, is_significant: Bool) -> Bool {
   }
 }
 
+spec fn Tails.include(self, total: Int) -> Bool {
+  (@at_most is some(high) and total <= high) or (@at_least is some(low) and total >= low)
+}
+
+spec fn Region.is_true_of(
+  self,
+  ranking: Ranking,
+  alternative: Alternative,
+  alpha: Fraction,
+) -> Bool {
+  match self {
+    :tails(tails) => (if tails.at_most is some(high) { is_reached(high, ranking) })
+      and (if tails.at_least is some(low) { is_reached(low, ranking) })
+      and every total: Int {
+        if is_reached(total, ranking) {
+          tails.include(total) == would_be_significant(total, ranking, alternative, alpha)
+        }
+      }
+    :empty(p) => p.denominator.value() == choose(ranking.ranks.size, ranking.first_size)
+      and (any total: Int {
+        is_reached(total, ranking)
+          and p.numerator.value() == unusual_groups(total, ranking, alternative)
+      })
+      and every total: Int {
+        if is_reached(total, ranking) {
+          p.numerator.value() <= unusual_groups(total, ranking, alternative)
+        }
+      }
+  }
+}
+
 pub fn WorkedKey.new(ranking: Ranking, alternative: Alternative, alpha: Fraction) -> WorkedKey {
   // **The key's answer is the report's.**
   claim result.answer == exact.answer(ranking, alternative, alpha)
@@ -74,11 +105,27 @@ pub fn WorkedKey.new(ranking: Ranking, alternative: Alternative, alpha: Fraction
       and not alpha.less(tails.true_size)
   }
 
+  // **The limits take in just the significant totals, and the smallest possible p is the
+  // smallest.**
+  claim result.region.is_true_of(ranking, alternative, alpha)
+
   totals = Totals(ranking, alternative)
   critical = totals.critical_extremity(alpha)
   rows = row_per_total(totals, critical)
+  region = region_of(totals, critical)
+
+  // This ties the search for the critical extremity to the rule for a p-value.
+  prove every total in totals.reached {
+    exact.groups_from(total.extremity, totals.reached)
+        == unusual_groups(total.doubled, ranking, alternative)
+      and would_be_significant(total.doubled, ranking, alternative, alpha)
+        == (critical is some(lowest) and total.extremity >= lowest)
+  }
+
+  prove region.is_true_of(ranking, alternative, alpha)
+
   WorkedKey {
-    region: region_of(rows, totals, critical),
+    region,
     rows: if rows.size > max_unmerged_rows { merged(rows) } else { rows },
     answer: totals.answer(alpha),
   }
@@ -152,21 +199,41 @@ fn merged(rows: [TotalRow]) -> List<TotalRow> {
   runs
 }
 
-fn region_of(rows: [TotalRow], totals: Totals, critical: Int?) -> Region {
-  lowest = critical else {
-    highest =
-      totals.reached.map(total => total.extremity).max() else panic("there's always a group")
-    return :empty(totals.tail(highest))
+fn region_of(totals: Totals, critical: Int?) -> Region {
+  lowest = critical else return :empty(totals.smallest_p())
+  :tails(tails_from(lowest, totals))
+}
+
+// A tail is found from its end of the table, since a large alpha takes it past the average total.
+fn tails_from(critical: Int, totals: Totals) -> Tails {
+  claim every total in totals.reached {
+    result.include(total.doubled) == (total.extremity >= critical)
   }
 
-  // A tail is found from its end of the table, since a large alpha takes it past the average total.
+  claim if result.at_most is some(high) { is_reached(high, totals.ranking) }
+  claim if result.at_least is some(low) { is_reached(low, totals.ranking) }
+  claim result.true_size.numerator.value() == exact.groups_from(critical, totals.reached)
+  claim result.true_size.denominator.value()
+    == choose(totals.ranking.ranks.size, totals.ranking.first_size)
+
+  reached = totals.reached
   first_usual =
-    rows.find_where(row => not row.is_significant) else panic("some total's p-value is 1")
-  last_usual =
-    rows.find_last_where(row => not row.is_significant) else panic("some total's p-value is 1")
-  :tails(Tails {
-    at_most: rows.get(first_usual - 1)?.highest,
-    at_least: rows.get(last_usual + 1)?.lowest,
-    true_size: totals.tail(lowest),
-  })
+    reached.find_where(total => total.extremity < critical) else panic("some total's p-value is 1")
+  last_usual = reached.find_last_where(total => total.extremity < critical)
+    else panic("some total's p-value is 1")
+  prove every at in first_usual..=last_usual { reached[at].extremity < critical } by {
+    exact.extremes_are_outside(
+      reached[first_usual].doubled,
+      reached[at].doubled,
+      reached[last_usual].doubled,
+      totals.ranking,
+      totals.alternative,
+    )
+  }
+
+  Tails {
+    at_most: reached.get(first_usual - 1)?.doubled,
+    at_least: reached.get(last_usual + 1)?.doubled,
+    true_size: totals.tail(critical),
+  }
 }
