@@ -1,5 +1,7 @@
 // The exact rank-sum test: of all the groups that the first sample could have been, what share has
 // a rank total as unusual as its own?
+part proofs/exact
+
 import big { Nat }
 import ./counts { choose, ways }
 import ./fractions { Fraction }
@@ -220,14 +222,6 @@ pub spec fn Totals.is_rare(self, lowest_extremity: Int, alpha: Fraction) -> Bool
     <= alpha.numerator.value() * choose(@ranking.ranks.size, @ranking.first_size)
 }
 
-proof fn stays_rare(totals: Totals, low: Int, high: Int, alpha: Fraction) {
-  claim if low <= high and totals.is_rare(low, alpha) { totals.is_rare(high, alpha) }
-
-  prove if low <= high {
-    groups_from(high, totals.reached) <= groups_from(low, totals.reached)
-  }
-}
-
 // The lowest extremity of a significant total, or none if no total is significant.
 pub fn Totals.critical_extremity(self, alpha: Fraction) -> Int? {
   claim every total in @reached {
@@ -281,5 +275,28 @@ pub proof fn order_is_ignored(
     answer(before, alternative, alpha) == answer(after, alternative, alpha)
   } by {
     ranks.order_is_ignored(first, second, first_reordered, second_reordered)
+  }
+}
+
+// **`would_be_significant` is the new answer for any split of the same values with that total.**
+pub proof fn splits_go_by_their_totals(
+  first: [Fraction],
+  second: [Fraction],
+  other_first: [Fraction],
+  other_second: [Fraction],
+  alternative: Alternative,
+  alpha: Fraction,
+) {
+  require is_permutation(first + second, other_first + other_second), first.size == other_first.size
+
+  claim if Ranking.shared(first, second) returns own
+      and Ranking.shared(other_first, other_second) returns other
+      and answer(other, alternative, alpha) returns others {
+    others.is_significant == would_be_significant(other.first_total, own, alternative, alpha)
+  } by {
+    before = Ranking.shared(first, second)
+    after = Ranking.shared(other_first, other_second)
+    ranks.splits_share_ranks(first, second, other_first, other_second)
+    own_total_is_ignored(before.ranks.sum() + 1, after.first_total, before, after, alternative)
   }
 }

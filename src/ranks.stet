@@ -142,15 +142,32 @@ pub proof fn order_is_ignored(
   reordered = first_reordered + second_reordered
   prove is_permutation(pool, reordered)
   prove every value in reordered { doubled_rank(value, pool) == doubled_rank(value, reordered) }
-  prove reordered.map(value => doubled_rank(value, pool)) == doubled_ranks(reordered)
   sum_same(
     first_reordered,
     value => doubled_rank(value, pool),
     value => doubled_rank(value, reordered),
   )
 
+  splits_share_ranks(first, second, first_reordered, second_reordered)
+}
+
+// However the same values are split into two samples, they have the same ranks.
+pub proof fn splits_share_ranks(
+  first: [Fraction],
+  second: [Fraction],
+  other_first: [Fraction],
+  other_second: [Fraction],
+) {
+  require is_permutation(first + second, other_first + other_second)
+
+  claim Ranking.shared(first, second).ranks == Ranking.shared(other_first, other_second).ranks
+
+  pool = first + second
+  reordered = other_first + other_second
+  prove every value in reordered { doubled_rank(value, pool) == doubled_rank(value, reordered) }
+  prove reordered.map(value => doubled_rank(value, pool)) == doubled_ranks(reordered)
   before = Ranking.shared(first, second).ranks
-  after = Ranking.shared(first_reordered, second_reordered).ranks
+  after = Ranking.shared(other_first, other_second).ranks
   permutation_sorted(before, after, (a, b) => a < b)
 }
 
