@@ -135,3 +135,15 @@ pub fn Fraction.rounded(self, places: Size) -> Fraction {
     @numerator.mul(scale).div_rounded(@denominator, :half_up) else panic("a denominator isn't 0")
   Fraction { numerator: units, denominator: scale }
 }
+
+// Writes a number with no exponent, plus sign or needless zeros. Its denominator has to be a power
+// of ten, as it is in any number from `read`.
+pub fn Fraction.plain_decimal(self) -> Text {
+  places = @denominator.decimal().size - 1
+  if places == 0 { return @numerator.decimal() }
+
+  sign = if @numerator.negative { "-" } else { "" }
+  digits = @numerator.magnitude.decimal().pad_start(places + 1, '0')
+  point = digits.size - places
+  "{sign}{digits[..point]}.{digits[point..]}".without_trailing_zeros()
+}

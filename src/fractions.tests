@@ -36,3 +36,28 @@ test "zeros, a moved point and an exponent leave a number alone" (n: i32, spelli
   text = "{sign}{digits[..point_at]}.{digits[point_at..]}{letter}{exponent}"
   expect is_same(number(text), Fraction(n, 1))
 }
+
+test "a value is written as a plain decimal" {
+  (written, plain) = each(
+    ("+2.50", "2.5"),
+    (".5", "0.5"),
+    ("-.050", "-0.05"),
+    ("1e2", "100"),
+    ("100.00", "100"),
+    ("007.", "7"),
+    ("-0", "0"),
+    ("-0.0e-9", "0"),
+    ("0e9", "0"),
+  )
+  expect number(written).plain_decimal() == plain
+}
+
+test "the largest exponents are written out" {
+  expect number("1.0e999").plain_decimal() == "1{"0".repeat(999)}"
+  expect number("-1.0e-999").plain_decimal() == "-0.{"0".repeat(998)}1"
+}
+
+test "a plain decimal reads back as the same number" (digits: Int, exponent: i8) {
+  value = number("{digits}e{exponent}")
+  expect is_same(number(value.plain_decimal()), value)
+}

@@ -1,54 +1,105 @@
 // Lists the distinct values of two samples with the places that they fill, for a worked key.
-import ./fractions { Fraction }
+part proofs/ties
 
-// A value with all that equal it, if any do.
-pub data Tie { value: Fraction, in_first: Int, in_second: Int, first_place: Int, last_place: Int }
+import ./fractions { Fraction }
+import ./ranks
+
+// A value, as a plain decimal, with any others that equal it. Ties are ordered by their first
+// field.
+pub data Tie { first_place: Int, last_place: Int, in_first: Int, in_second: Int, value: Text }
+
+Tie is Ordered
 
 pub fn Tie.doubled_rank(self) -> Int { @first_place + @last_place }
 
-// Returns each distinct value, lowest first.
-pub fn list(first: [Fraction], second: [Fraction]) -> List<Tie> {
-  list_sorted(ascending(first), ascending(first + second))
+spec fn count_of(value: Fraction, sample: [Fraction]) -> Int {
+  sample.count(other => not other.less(value) and not value.less(other))
 }
 
-fn list_sorted(first: [Fraction], pool: [Fraction]) -> List<Tie> {
-  var ties = List<Tie>(), placed = 0
-  while placed < pool.size {
-    tie = tie_of(pool[placed], first, pool)
-    placed = tie.last_place
-    ties.push(tie)
+spec fn Tie.is_true_of(self, value: Fraction, first: [Fraction], second: [Fraction]) -> Bool {
+  @in_first == count_of(value, first)
+    and @in_second == count_of(value, second)
+    and @first_place == (first + second).count(other => other.less(value)) + 1
+    and @first_place + @last_place == ranks.doubled_rank(value, first + second)
+}
+
+// Returns each distinct value, lowest first.
+pub fn list(first: [Fraction], second: [Fraction]) -> List<Tie> {
+  // **Every value is listed once, in order, with its true counts, places and rank.**
+  claim every value in first + second {
+    any tie in result { tie.is_true_of(value, first, second) }
   }
 
+  claim every tie in result {
+    any value in first + second { tie.is_true_of(value, first, second) }
+  }
+
+  claim every at in 1..result.size { result[at - 1].first_place < result[at].first_place }
+
+  // The proof that order is ignored needs this.
+  claim has_every_tie(first, second)
+
+  var ties = tie_per_value(first, second).sorted()
+  prove every value in first + second {
+    any tie in ties { tie.is_true_of(value, first, second) }
+  }
+
+  prove every tie in ties {
+    any value in first + second { tie.is_true_of(value, first, second) }
+  }
+
+  proof repeats_add_nothing(ties, first, second)
+  ties.dedup_by(tie => tie.first_place)
   ties
 }
 
-fn tie_of(value: Fraction, first: [Fraction], pool: [Fraction]) -> Tie {
-  in_first = count_up_to(value, first) - count_below(value, first)
-  smaller = count_below(value, pool)
-  last_place = count_up_to(value, pool)
+fn tie_per_value(first: [Fraction], second: [Fraction]) -> List<Tie> {
+  claim result.size == first.size + second.size
+  claim has_every_tie(first, second)
+  claim every at, value in first + second { result[at].is_true_of(value, first, second) }
+
+  (first + second).map(value => tie_of(value, first, second))
+}
+
+fn tie_of(value: Fraction, first: [Fraction], second: [Fraction]) -> Tie {
+  claim result.is_true_of(value, first, second) and result.value == value.plain_decimal()
+
+  (below_in_first, in_first) = count_below_and_equal(value, first)
+  (below_in_second, in_second) = count_below_and_equal(value, second)
+  below = below_in_first + below_in_second
   Tie {
-    value,
+    first_place: below + 1,
+    last_place: below + in_first + in_second,
     in_first,
-    in_second: last_place - smaller - in_first,
-    first_place: smaller + 1,
-    last_place,
+    in_second,
+    value: value.plain_decimal(),
   }
 }
 
-fn count_below(value: Fraction, sorted: [Fraction]) -> Int {
-  sorted.partition_point(other => other.is_below(value))
+fn count_below_and_equal(value: Fraction, sample: [Fraction]) -> (Int, Int) {
+  claim result.0 == sample.count(other => other.less(value))
+  claim result.1 == count_of(value, sample)
+  claim result.0 + result.1 == sample.size - sample.count(other => value.less(other))
+
+  below = sample.count(other => other.is_below(value))
+  above = sample.count(other => value.is_below(other))
+  (below, sample.size - below - above)
 }
 
-fn count_up_to(value: Fraction, sorted: [Fraction]) -> Int {
-  sorted.partition_point(other => not value.is_below(other))
-}
+pub proof fn order_is_ignored(
+  first: [Fraction],
+  second: [Fraction],
+  first_reordered: [Fraction],
+  second_reordered: [Fraction],
+) {
+  require is_permutation(first, first_reordered), is_permutation(second, second_reordered)
 
-fn ascending(take values: List<Fraction>) -> List<Fraction> {
-  values.sort_with((a, b) => goes_before(a, b))
-  values
-}
-
-// Equal values, such as 2 and 2.0, go by their denominators, so that input order leaves no trace.
-fn goes_before(a: Fraction, b: Fraction) -> Bool {
-  a.is_below(b) or (not b.is_below(a) and a.denominator.compare(b.denominator) < 0)
+  claim if list(first, second) returns before
+      and list(first_reordered, second_reordered) returns after {
+    before == after
+  } by {
+    if has_every_tie(first, second) and has_every_tie(first_reordered, second_reordered) {
+      ties_are_only_reordered(first, second, first_reordered, second_reordered)
+    }
+  }
 }

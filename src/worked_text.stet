@@ -28,7 +28,7 @@ fn value_table(values: [Tie]) -> Text {
   var lines: List<List<Text>> = [["  value", "first", "second", "places", "rank"]]
   for tie in values {
     lines.push([
-      "  {plain_decimal(tie.value)}",
+      "  {tie.value}",
       "{tie.in_first}",
       "{tie.in_second}",
       span("{tie.first_place}", "{tie.last_place}"),
@@ -37,17 +37,6 @@ fn value_table(values: [Tie]) -> Text {
   }
 
   unicode.format_table(lines, [])
-}
-
-// A value's denominator is a power of ten, since it was read from a decimal.
-fn plain_decimal(value: Fraction) -> Text {
-  places = value.denominator.decimal().size - 1
-  if places == 0 { return value.numerator.decimal() }
-
-  sign = if value.numerator.negative { "-" } else { "" }
-  digits = value.numerator.magnitude.decimal().pad_start(places + 1, '0')
-  point = digits.size - places
-  "{sign}{digits[..point]}.{digits[point..]}".without_trailing_zeros()
 }
 
 fn rank_sum(values: [Tie], doubled_total: Int) -> Text {
@@ -82,5 +71,20 @@ fn region_lines(region: Region, alpha: Fraction) -> Text {
       if tails.at_least is some(total) { sides.push("{halved(total)} or more") }
       "  Significant totals: {sides.join(", ")}\n  True size: {exact_text(tails.true_size, alpha)}\n"
     }
+  }
+}
+
+// **Reordering a sample never changes a worked key.**
+pub proof fn order_is_ignored(exercise: Exercise, reordered: Exercise) {
+  require is_permutation(exercise.first, reordered.first),
+    is_permutation(exercise.second, reordered.second)
+  require exercise.row.name == reordered.row.name, exercise.alternative == reordered.alternative
+  require exercise.row.alpha == reordered.row.alpha, exercise.alpha == reordered.alpha
+
+  claim if describe(exercise) returns before and describe(reordered) returns after {
+    before == after
+  } by {
+    ties.order_is_ignored(exercise.first, exercise.second, reordered.first, reordered.second)
+    ranks.order_is_ignored(exercise.first, exercise.second, reordered.first, reordered.second)
   }
 }

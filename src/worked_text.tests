@@ -1,4 +1,4 @@
-import ./helpers { exercise, number }
+import ./helpers { exercise }
 
 test "a key shows each step" {
   expected = """
@@ -21,30 +21,4 @@ test "a key shows each step" {
 
     """
   expect describe(exercise("2 2", each("1 3 3", "3.0 1 3"), :less, "0.2")) == expected
-}
-
-test "a value is written as a plain decimal" {
-  (written, plain) = each(
-    ("+2.50", "2.5"),
-    (".5", "0.5"),
-    ("-.050", "-0.05"),
-    ("1e2", "100"),
-    ("100.00", "100"),
-    ("007.", "7"),
-    ("-0", "0"),
-    ("-0.0e-9", "0"),
-    ("0e9", "0"),
-  )
-  expect plain_decimal(number(written)) == plain
-}
-
-test "the largest exponents are written out" {
-  expect plain_decimal(number("1.0e999")) == "1{"0".repeat(999)}"
-  expect plain_decimal(number("-1.0e-999")) == "-0.{"0".repeat(998)}1"
-}
-
-test "a plain decimal reads back as the same number" (digits: Int, exponent: i8) {
-  value = number("{digits}e{exponent}")
-  read_back = number(plain_decimal(value))
-  expect not value.is_below(read_back) and not read_back.is_below(value)
 }
