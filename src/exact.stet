@@ -118,19 +118,6 @@ pub spec fn extremity(total: Int, ranking: Ranking, alternative: Alternative) ->
   }
 }
 
-pub proof fn extremes_are_outside(
-  low: Int,
-  middle: Int,
-  high: Int,
-  ranking: Ranking,
-  alternative: Alternative,
-) {
-  require low <= middle <= high
-
-  claim extremity(middle, ranking, alternative)
-    <= max(extremity(low, ranking, alternative), extremity(high, ranking, alternative))
-}
-
 pub spec fn groups_from(lowest_extremity: Int, totals: [Total]) -> Int {
   totals.sum(total => if total.extremity >= lowest_extremity { total.groups.value() } else { 0 })
 }

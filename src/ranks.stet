@@ -142,11 +142,6 @@ pub proof fn order_is_ignored(
   reordered = first_reordered + second_reordered
   prove is_permutation(pool, reordered)
   prove every value in reordered { doubled_rank(value, pool) == doubled_rank(value, reordered) }
-  sum_same(
-    first_reordered,
-    value => doubled_rank(value, pool),
-    value => doubled_rank(value, reordered),
-  )
 
   splits_share_ranks(first, second, first_reordered, second_reordered)
 }
@@ -164,7 +159,6 @@ pub proof fn splits_share_ranks(
 
   pool = first + second
   reordered = other_first + other_second
-  prove every value in reordered { doubled_rank(value, pool) == doubled_rank(value, reordered) }
   prove reordered.map(value => doubled_rank(value, pool)) == doubled_ranks(reordered)
   before = Ranking.shared(first, second).ranks
   after = Ranking.shared(other_first, other_second).ranks

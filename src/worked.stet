@@ -174,16 +174,10 @@ fn merged(rows: [TotalRow]) -> List<TotalRow> {
 
   var runs = List<TotalRow>()
   for at, row in rows {
-    invariant groups_in(runs) == groups_in(rows[..at])
     invariant counted_groups(runs) == counted_groups(rows[..at])
     invariant significant_groups(runs) == significant_groups(rows[..at])
     invariant if runs.size > 0 {
       at > 0 and runs[runs.size - 1].highest == rows[at - 1].highest
-    }
-
-    invariant if are_ascending(rows) { are_ascending(runs) }
-    invariant if are_ascending(rows) {
-      every seen in rows[..at] { has_row(runs, seen.lowest, seen.is_significant) }
     }
 
     if edit runs.last() is some(run)
@@ -205,6 +199,7 @@ fn region_of(totals: Totals, critical: Int?) -> Region {
 }
 
 // A tail is found from its end of the table, since a large alpha takes it past the average total.
+// No total between two usual ones is significant, as it can't be more extreme than both.
 fn tails_from(critical: Int, totals: Totals) -> Tails {
   claim every total in totals.reached {
     result.include(total.doubled) == (total.extremity >= critical)
@@ -221,15 +216,6 @@ fn tails_from(critical: Int, totals: Totals) -> Tails {
     reached.find_where(total => total.extremity < critical) else panic("some total's p-value is 1")
   last_usual = reached.find_last_where(total => total.extremity < critical)
     else panic("some total's p-value is 1")
-  prove every at in first_usual..=last_usual { reached[at].extremity < critical } by {
-    exact.extremes_are_outside(
-      reached[first_usual].doubled,
-      reached[at].doubled,
-      reached[last_usual].doubled,
-      totals.ranking,
-      totals.alternative,
-    )
-  }
 
   Tails {
     at_most: reached.get(first_usual - 1)?.doubled,

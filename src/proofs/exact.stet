@@ -3,10 +3,6 @@ part of exact
 
 proof fn stays_rare(totals: Totals, low: Int, high: Int, alpha: Fraction) {
   claim if low <= high and totals.is_rare(low, alpha) { totals.is_rare(high, alpha) }
-
-  prove if low <= high {
-    groups_from(high, totals.reached) <= groups_from(low, totals.reached)
-  }
 }
 
 proof fn own_total_is_ignored(

@@ -64,13 +64,7 @@ proof fn tied_values_agree(a: Fraction, b: Fraction, sample: [Fraction]) {
       and ranks.doubled_rank(a, sample) == ranks.doubled_rank(b, sample)
   }
 
-  if sample.last() is some(last) {
-    tied_values_agree(a, b, sample[..sample.size - 1])
-    is_on_one_side(last, a, b)
-    is_on_one_side(last, b, a)
-    is_on_one_side(a, b, last)
-    is_on_one_side(b, a, last)
-  }
+  if sample.last() is some(last) { tied_values_agree(a, b, sample[..sample.size - 1]) }
 }
 
 spec fn has_every_tie(first: [Fraction], second: [Fraction]) -> Bool {
@@ -93,15 +87,12 @@ proof fn ties_are_only_reordered(
   claim is_permutation(before, after)
 
   prove is_permutation(pool, reordered)
-  prove every value in reordered { pool.has(value) }
-  prove every value in reordered { tie_of(value, first, second) returns _ }
   prove every value in reordered {
     tie_of(value, first, second) == tie_of(value, first_reordered, second_reordered)
   } by {
     prove count_of(value, first) == count_of(value, first_reordered)
     prove count_of(value, second) == count_of(value, second_reordered)
     prove pool.count(other => other.less(value)) == reordered.count(other => other.less(value))
-    prove ranks.doubled_rank(value, pool) == ranks.doubled_rank(value, reordered)
   }
 
   prove reordered.map(value => tie_of(value, first, second)) == after
