@@ -1,6 +1,6 @@
 # recheck: rank tests with ties
 
-Rechecks a statistics teacher's rank-sum exercises. Her old Python generator, legacy/answer_key.py, breaks ties by input order and uses a bell curve. This command asks it for each answer key, solves the exercise again with shared ranks and exact counting, and says what caused each changed conclusion.
+Rechecks a statistics teacher's rank-sum exercises. Her old Python generator, legacy/answer_key.py, breaks ties by input order and uses a bell curve. This command asks it for each answer key, solves the exercise again with shared ranks and exact counting, and says what caused each changed conclusion. It can also write worked keys to replace the old ones.
 
 ## Running it
 Building needs Python 3.11 or later and a C compiler. Keep the folder tmp/main.foreign beside the program, since it holds the generator, and build again after you edit the generator.
@@ -35,9 +35,36 @@ The two middle lines are trials, which each fix one of the generator's faults. T
 | each of them | ties or the approximation, either alone |
 | neither of them alone | ties and the approximation together |
 
-It exits with 0 after a full report, whether or not anything changed. 1 means a mistake in the exercises, 2 a wrong option or a file that can't be read, and 3 that the generator failed, its answer was refused, or the output was lost.
+### Options
+`--changed` leaves out the exercises whose conclusion stands. The summary still counts them all.
 
-Sample sizes have no limit, but the method is meant for small ones. Two samples of 50 take about 0.1 s, two of 100 about 2 s and 100 MB, and two of 200 about a minute and 900 MB. One large sample is costly too: 1 value against 10,000 takes about 15 s and 5 GB.
+`--worked` prints a worked key for each exercise instead of the report. `Eggs,2 2,1 3 3,less,0.2` gives:
+
+    Eggs (less, alpha 0.2)
+      value  first  second  places  rank
+      1      0      1       1       1
+      2      2      0       2 to 3  2.5
+      3      0      2       4 to 5  4.5
+      Rank total: 2.5 + 2.5 = 5
+      Groups: 10, with average total 6
+      total  groups  counted   significant
+      3.5    2       yes       yes
+      5      1       observed  no
+      5.5    2       no        no
+      7      4       no        no
+      9      1       no        no
+      Significant totals: 3.5 or less
+      True size: 2/10 = 0.2000
+      Answer: not significant, p = 3/10 = 0.3000
+
+`counted` says whether a total counts toward the p-value, and `significant` whether it would be significant if it were observed. With more than 30 totals, neighbouring rows that agree in both are merged. The true size is the share of groups whose total is significant. If there are none, the key gives the smallest possible p-value instead.
+
+`--worked` alone doesn't load the generator, so it works even if that's broken. With both options, only the changed exercises get keys, so there may be no output.
+
+### Exit codes and costs
+It exits with 0 when its output is complete, whether or not anything changed. 1 means a mistake in the exercises, 2 a wrong option or a file that can't be read, and 3 that the generator failed, its answer was refused, or the output was lost.
+
+Sample sizes have no limit, but the method is meant for small ones. Two samples of 50 take about 0.1 s, two of 100 about 2 s and 100 MB, and two of 200 about a minute and 900 MB. One large sample is costly too: 1 value against 10,000 takes about 15 s and 5 GB, or 20 s for its worked key. Otherwise a worked key costs about as much as the report. With both options, a changed exercise pays for each.
 
 ## What's proved
 These hold for every run that finishes.
@@ -55,7 +82,7 @@ These hold for every run that finishes.
 **The old key,** from where the Python returns it:
 - It's the key that the generator gave for that exercise's cells.
 - Its rank total is the one that input order gives, where the smaller of two values has the lower rank, and so does the earlier of two that tie. Only another total is refused as wrong.
-- Once the generator has failed, or an answer of its has been refused, no more of the report is written.
+- Once the generator has failed, or an answer of its has been refused, no more output is written.
 
 **The cause,** up to where it's put into words:
 - An exercise is marked as changed exactly when the two conclusions differ.
@@ -64,7 +91,16 @@ These hold for every run that finishes.
 - "Exact count only" is the exact answer for ranks in input order, with that exercise's alternative and alpha.
 - "Shared ranks only" is what the generator's bell curve gave for the shared ranks' total, with that exercise's alternative and alpha. If all the values are equal, its p-value is 1. The formulas for the curve's mean and variance are only tested.
 
-**Rounding** an exact p-value, up to where its digits are put in a line:
+**A worked key,** up to where its numbers are put into words:
+- Its first table has each distinct value once, in order, with its true counts, places and rank.
+- Each total that some group reaches is in just one row of the second table. That row calls it significant exactly when the new answer would be significant for a split of the same values with that total.
+- Merged or not, the groups column adds up to the number of groups, and its counted rows, with the observed one, add up to the p-value's numerator.
+- "Significant totals" names totals that some group reaches, and takes in just the significant ones. The true size is the significant rows' share of the groups, and never exceeds alpha. The smallest possible p is the smallest that any group would get.
+- Its answer is the report's.
+- Reordering a sample never changes it. This covers its whole text.
+- `--worked` alone never calls the generator.
+
+**Rounding** an exact p-value or a true size, up to where its digits are put in a line:
 - The decimal is the nearest one of its length. It never shows 0 for a p-value that isn't, and is above alpha exactly when the fraction is. It has the fewest places, from four up, that allow this.
 
 ## What's checked on every call
@@ -74,6 +110,8 @@ Nothing is proved about the Python. Its p-values have to be numbers from 0 to 1,
 - Cutting the file into rows and cells, finding the columns, a mistake's line, and that every row is reported.
 - src/generator.py, which passes the calls on to the generator, and the mean and variance that a trial gives it.
 - That rounding always finds enough places, and is given that exercise's alpha. That "shared ranks only" is rounded by the same rule.
+- Which rows of a worked key are merged, each row's own `groups` and `counted`, and the average total. Wording the key, which includes the plain decimals and the sum of ranks.
+- Which exercises `--changed` leaves out.
 - Wording the report, which includes putting each number in its line, the old key's four places, the summary, the messages and the exit codes.
 
-Generated files, in many layouts and with many kinds of mistake, test the reading. One script checks the whole report for 3,000 random exercises against a list of every group, and against the generator run by itself. In half of them each value has a spelling of its own, and alpha is often at or next to the p-value. Another script checks large samples against closed formulas. A third builds the program around a generator that raises an exception, exits, or gives something that isn't a p-value.
+Generated files, in many layouts and with many kinds of mistake, test the reading. One script checks the whole report for 3,000 random exercises against a list of every group, and against the generator run by itself. In half of them each value has a spelling of its own, and alpha is often at or next to the p-value. Another writes the worked keys of 1,200 exercises from every split, and compares the whole output under each option. A third checks large samples against closed formulas. A fourth builds the program around a generator that raises an exception, exits, or gives something that isn't a p-value.
