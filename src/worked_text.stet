@@ -8,6 +8,14 @@ import ./ties { Tie }
 import ./worked { Region, TotalRow, WorkedKey }
 
 pub fn describe(exercise: Exercise) -> Text {
+  // **The numbers that are put into words are this exercise's own.**
+  claim before working(listed, ranked, solved, alpha) {
+    listed == ties.list(exercise.first, exercise.second)
+      and ranked == Ranking.shared(exercise.first, exercise.second)
+      and solved == WorkedKey(ranked, exercise.alternative, exercise.alpha)
+      and alpha == exercise.alpha
+  }
+
   values = ties.list(exercise.first, exercise.second)
   ranking = Ranking.shared(exercise.first, exercise.second)
   key = WorkedKey(ranking, exercise.alternative, exercise.alpha)
