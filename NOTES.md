@@ -1,11 +1,13 @@
 # Notes
 
 ## Open questions about the spec
-None. The owner has settled the nine that were here, and they're listed at the end.
+- **Which value does `--as-written` show if one sample has the same number in several spellings,** such as `13 13.0`? The ticket doesn't say. Showing the first one typed would let reordering change a key, against rule 2. So it shows the most finely measured, which is the one with the most decimal places once its exponent is applied: `13.0` over `13`, and `1000` over `1E3`. Of those that are equally fine, it shows the first in ASCII order: `+13` over `13`. The second sample's spellings count only if the first doesn't have the number.
+
+The nine earlier questions are settled, and listed at the end.
 
 ## Rules that must always hold
 1. The counts over all rank totals add up exactly to the number of ways to choose the group, and each is the true count for its total.
-2. Reordering a sample never changes the new answer or a worked key.
+2. Reordering a sample never changes the new answer or a worked key, even with `--as-written`.
 3. Significance is decided from the exact fraction, before any rounding.
 4. Tied values share a rank, and a larger value always has a larger rank.
 5. An exercise is reported as changed exactly when its old key and the new answer reach different conclusions.
@@ -13,6 +15,8 @@ None. The owner has settled the nine that were here, and they're listed at the e
 7. The old key that's shown is the one that her own generator gives.
 8. A worked key calls a total significant exactly when the new answer would be significant for a split of the same values with that total. So its true size never exceeds alpha, and its answer is the report's.
 9. Merged or not, a worked key's groups column adds up to the number of groups, and its counted rows, with the observed one, add up to the p-value's numerator.
+10. With `--as-written`, each value in the first table is, character for character, one that was typed in that exercise, and is the number that its row counts and ranks.
+11. `--as-written` changes nothing in a key but the value column and its width.
 
 ## Other rules
 - Values are compared as exact decimals, so 2, 2.0 and 20e-1 tie. An exponent may be from -999 to 999.
@@ -22,7 +26,7 @@ None. The owner has settled the nine that were here, and they're listed at the e
 - An exact p-value's fraction isn't reduced. A p-value's decimal is the nearest one, with a half rounded up. It has four places, or the fewest more that don't show 0 or cross alpha. Only the old key's always has four, as the generator prints it.
 - If every value in an exercise is equal, the "shared ranks only" trial has no bell curve, and its p-value is 1.
 - If the generator fails or crashes, or gives a p-value that isn't a number from 0 to 1, or a rank total that input order doesn't, the output stops before that exercise. There's no summary, and the message names the exercise. `--worked` alone never asks the generator.
-- A worked key writes each value as an exact plain decimal, however long, so 1e999 has 1,000 digits. Its heading has alpha as it was written, as the report's does.
+- Without `--as-written`, a worked key writes each value as an exact plain decimal, however long, so 1e999 has 1,000 digits. Any key's heading has alpha as it was written, as the report's does.
 - A worked key's true size and smallest possible p are written and rounded as exact p-values are.
 - With more than 30 totals that some group reaches, neighbouring rows that agree in both last columns are merged. A merged row names its lowest and highest totals, and a run of one names just its own.
 
