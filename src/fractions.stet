@@ -120,6 +120,14 @@ fn split(text: Str) -> Parts {
   Parts { is_negative: text.starts_with("-"), whole, decimals: decimals else "", exponent }
 }
 
+// How finely a decimal is written: 2 for both 2.50 and 250e-2, and -3 for 1E3. The text has to be
+// one that `read` accepts.
+pub fn places_in(text: Str) -> Int {
+  parts = split(text)
+  exponent = (parts.exponent else "0").to_int() else panic("the text is a decimal")
+  parts.decimals.size - exponent
+}
+
 // Returns the nearest decimal with this many places. A half goes away from 0.
 pub fn Fraction.rounded(self, places: Size) -> Fraction {
   claim result.denominator.value() == pow10(places)

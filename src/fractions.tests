@@ -61,3 +61,9 @@ test "a plain decimal reads back as the same number" (digits: Int, exponent: i8)
   value = number("{digits}e{exponent}")
   expect is_same(number(value.plain_decimal()), value)
 }
+
+test "an exponent counts toward how finely a decimal is written" {
+  expect places_in(each("13", "13.", "+013", "1.3e1")) == 0
+  expect places_in(each("2.50", "-.50", "250e-2", "0.250E+01")) == 2
+  expect places_in("1E3") == -3
+}
