@@ -1,4 +1,4 @@
-// recheck [--worked] [--changed] [FILE]
+// recheck [--worked [--as-written]] [--changed] [FILE]
 //
 // Solves each rank-sum exercise in the file exactly, and compares that with its old answer key,
 // or writes a worked key to replace it.
@@ -11,15 +11,16 @@ import ./exercises { Exercise }
 import ./generator
 import ./recheck { Recheck }
 import ./report
-import ./worked_text
+import ./worked_text { ValueStyle }
 
 // Rechecks rank-sum exercises by exact counting. FILE is a CSV file with the columns name, first,
 // second, alternative and alpha. Without it, standard input is read.
 data Options {
   file: cli.File?,
-  worked: Bool,   // print a worked key for each exercise instead of the report
-  changed: Bool,  // leave out the exercises whose conclusion stands
-}
+  worked: Bool,      // print a worked key for each exercise instead of the report
+  changed: Bool,     // leave out the exercises whose conclusion stands
+  as_written: Bool,  // with --worked, show each value as it was typed
+} where worked or not as_written, "--as-written needs --worked"
 
 Options is cli.Cli { file as "FILE" }
 
@@ -72,11 +73,11 @@ fn print_report(all: [Exercise], is_changed_only: Bool) {
   print(report.summary(changed_names, all.size))
 }
 
-fn print_worked_keys(all: [Exercise], is_changed_only: Bool) {
+fn print_worked_keys(all: [Exercise], is_changed_only: Bool, style: ValueStyle) {
   var separator = ""
   for exercise in all {
     if is_changed_only and check_exercise(exercise).change is none { continue }
-    print("{separator}{worked_text.describe(exercise)}")
+    print("{separator}{worked_text.describe(exercise, style)}")
     separator = "\n"
   }
 }
@@ -92,7 +93,7 @@ fn run(options: Options) {
 
   all = read_exercises(options.file)
   if options.worked {
-    print_worked_keys(all, options.changed)
+    print_worked_keys(all, options.changed, if options.as_written { :as_written } else { :plain })
   } else {
     print_report(all, options.changed)
   }

@@ -149,7 +149,7 @@ test "--worked puts a blank line between keys, and has no summary" with scenario
   })
 }
 
-test "with both options, only the changed exercises get keys" with scenarios {
+test "with --worked and --changed, only the changed exercises get keys" with scenarios {
   expected = """
     Reaction times (two-sided, alpha 0.05)
       value  first  second  places  rank
@@ -244,6 +244,94 @@ test "with both options, only the changed exercises get keys" with scenarios {
   })
 }
 
+test "values are shown as they were typed only with --as-written" with scenarios {
+  input = header + "Heights,13.0 11.80,13 12.5,less,0.05\n"
+  as_written = """
+    Heights (less, alpha 0.05)
+      value  first  second  places  rank
+      11.80  1      0       1       1
+      12.5   0      1       2       2
+      13.0   1      1       3 to 4  3.5
+
+    """
+  plain = """
+    Heights (less, alpha 0.05)
+      value  first  second  places  rank
+      11.8   1      0       1       1
+      12.5   0      1       2       2
+      13     1      1       3 to 4  3.5
+
+    """
+  rest = """
+      Rank total: 1 + 3.5 = 4.5
+      Groups: 6, with average total 5
+      total  groups  counted   significant
+      3      1       yes       no
+      4.5    2       observed  no
+      5.5    2       no        no
+      7      1       no        no
+      Significant totals: none
+      Smallest possible p: 1/6 = 0.1667
+      Answer: not significant, p = 3/6 = 0.5000
+
+    """
+  with_tool(() => {
+    expect run_command("--worked --as-written", input: input)
+      == CommandResult { stdout: as_written + rest }
+    expect run_command("--worked", input: input) == CommandResult { stdout: plain + rest }
+  })
+}
+
+test "--as-written works with --changed, and the options may come in any order" with scenarios {
+  input = seedlings + "Reaction times,0.30 0.28 0.35,0.40 0.39 0.50,two-sided,0.05\n"
+  expected = """
+    Reaction times (two-sided, alpha 0.05)
+      value  first  second  places  rank
+      0.28   1      0       1       1
+      0.30   1      0       2       2
+      0.35   1      0       3       3
+      0.39   0      1       4       4
+      0.40   0      1       5       5
+      0.50   0      1       6       6
+      Rank total: 1 + 2 + 3 = 6
+      Groups: 20, with average total 10.5
+      total  groups  counted   significant
+      6      1       observed  no
+      7      1       no        no
+      8      2       no        no
+      9      3       no        no
+      10     3       no        no
+      11     3       no        no
+      12     3       no        no
+      13     2       no        no
+      14     1       no        no
+      15     1       yes       no
+      Significant totals: none
+      Smallest possible p: 2/20 = 0.1000
+      Answer: not significant, p = 2/20 = 0.1000
+
+    """
+  options = each(
+    "--changed --as-written --worked",
+    "--as-written --worked --changed",
+    "--worked --changed --as-written",
+  )
+  with_tool(() => {
+    expect run_command(options, input: input) == CommandResult { stdout: expected }
+  })
+}
+
+test "--as-written without --worked is refused before any exercise is read" with scenarios {
+  options = each("--as-written", "--changed --as-written", "--as-written missing.csv")
+  input = header + each("Heights,13.0 11.80,13 12.5,less,0.05\n", "Typo,1 x,2,less,0.05\n")
+  with_tool(() => {
+    expect run_command(options, input: input) == CommandResult {
+      exit_code: 2,
+      stderr: "recheck: --as-written needs --worked (see --help)\n",
+    }
+  })
+}
+
 test "a mistake stops the run before any worked key" with scenarios {
   with_tool(() => {
     input = header + "Eggs,2 2,1 3 3,less,0.2\nTypo,1 x,2,less,0.05\n"
@@ -254,11 +342,12 @@ test "a mistake stops the run before any worked key" with scenarios {
   })
 }
 
-test "the help describes both options" with scenarios {
+test "the help describes each option" with scenarios {
   with_tool(() => {
     help = run_command("--help").stdout
     expect help.lines().any(line => line.contains("--worked") and line.contains("a worked key"))
     expect help.lines().any(line => line.contains("--changed") and line.contains("leave out"))
+    expect help.lines().any(line => line.contains("--as-written") and line.contains("was typed"))
   })
 }
 

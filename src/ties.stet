@@ -4,8 +4,7 @@ part proofs/ties
 import ./fractions { Fraction }
 import ./ranks
 
-// A value, as a plain decimal, with any others that equal it. Ties are ordered by their first
-// field.
+// A value, as a key shows it, with any others that equal it. Ties are ordered by their first field.
 pub data Tie { first_place: Int, last_place: Int, in_first: Int, in_second: Int, value: Text }
 
 Tie is Ordered
@@ -23,7 +22,7 @@ spec fn Tie.is_true_of(self, value: Fraction, first: [Fraction], second: [Fracti
     and @first_place + @last_place == ranks.doubled_rank(value, first + second)
 }
 
-// Returns each distinct value, lowest first.
+// Returns each distinct value as a plain decimal, lowest first.
 pub fn list(first: [Fraction], second: [Fraction]) -> List<Tie> {
   // **Every value is listed once, in order, with its true counts, places and rank.**
   claim every value in first + second {

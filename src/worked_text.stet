@@ -4,22 +4,33 @@ import ./exercises { Exercise }
 import ./fractions { Fraction }
 import ./ranks { Ranking }
 import ./report { exact_text, halved }
+import ./spellings
 import ./ties { Tie }
 import ./worked { Region, TotalRow, WorkedKey }
 
-pub fn describe(exercise: Exercise) -> Text {
+// How the first table shows its values.
+pub type ValueStyle = plain | as_written
+
+pub fn describe(exercise: Exercise, style: ValueStyle) -> Text {
   // **The numbers that are put into words are this exercise's own.**
   claim before working(listed, ranked, solved, alpha) {
-    listed == ties.list(exercise.first, exercise.second)
+    listed == list_values(exercise, style)
       and ranked == Ranking.shared(exercise.first, exercise.second)
       and solved == WorkedKey(ranked, exercise.alternative, exercise.alpha)
       and alpha == exercise.alpha
   }
 
-  values = ties.list(exercise.first, exercise.second)
+  values = list_values(exercise, style)
   ranking = Ranking.shared(exercise.first, exercise.second)
   key = WorkedKey(ranking, exercise.alternative, exercise.alpha)
   "{report.heading(exercise)}\n{working(values, ranking, key, exercise.alpha)}"
+}
+
+fn list_values(exercise: Exercise, style: ValueStyle) -> List<Tie> {
+  match style {
+    :plain => ties.list(exercise.first, exercise.second)
+    :as_written => spellings.ties_as_written(exercise)
+  }
 }
 
 fn working(values: [Tie], ranking: Ranking, key: WorkedKey, alpha: Fraction) -> Text {
@@ -89,7 +100,7 @@ pub proof fn order_is_ignored(exercise: Exercise, reordered: Exercise) {
   require exercise.row.name == reordered.row.name, exercise.alternative == reordered.alternative
   require exercise.row.alpha == reordered.row.alpha, exercise.alpha == reordered.alpha
 
-  claim if describe(exercise) returns before and describe(reordered) returns after {
+  claim if describe(exercise, :plain) returns before and describe(reordered, :plain) returns after {
     before == after
   } by {
     ties.order_is_ignored(exercise.first, exercise.second, reordered.first, reordered.second)

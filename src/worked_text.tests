@@ -20,5 +20,5 @@ test "a key shows each step" {
       Answer: not significant, p = 3/10 = 0.3000
 
     """
-  expect describe(exercise("2 2", each("1 3 3", "3.0 1 3"), :less, "0.2")) == expected
+  expect describe(exercise("2 2", each("1 3 3", "3.0 1 3"), :less, "0.2"), :plain) == expected
 }

@@ -8,3 +8,6 @@ diff "$here/exercises.out" report
 
 "$PROGRAM" --worked "$here/worked.csv" > keys
 diff "$here/worked.out" keys
+
+"$PROGRAM" --as-written --worked "$here/as_written.csv" > keys
+diff "$here/as_written.out" keys
