@@ -32,15 +32,17 @@ def table(rows):
     return ["  ".join(str(cell).ljust(width) for cell, width in zip(row, widths)).rstrip() for row in rows]
 
 
-def value_rows(first, second):
-    pool = sorted(first + second)
+def value_rows(first, second, as_written):
+    pool = sorted(map(Fraction, first + second))
     for value in sorted(set(pool)):
         places = [place for place, other in enumerate(pool, 1) if other == value]
         rank = Fraction(sum(places), len(places))
-        yield plain(value), first.count(value), second.count(value), span(places[0], places[-1]), plain(rank)
+        in_first, in_second = ([str(typed) for typed in sample if Fraction(typed) == value] for sample in (first, second))
+        finest = min(in_first or in_second, key=lambda text: (Decimal(text).as_tuple().exponent, text))
+        yield finest if as_written else plain(value), len(in_first), len(in_second), span(places[0], places[-1]), plain(rank)
 
 
-def worked_key(name, first, second, alternative, alpha):
+def worked_key(name, first, second, alternative, alpha, as_written=False):
     _, ranks = rankings(first + second)
     own = sorted(ranks[: len(first)])
     observed = sum(own)
@@ -67,7 +69,7 @@ def worked_key(name, first, second, alternative, alpha):
     conclusion = "significant" if observed in significant else "not significant"
 
     lines = [
-        *table([("value", "first", "second", "places", "rank"), *value_rows([*map(Fraction, first)], [*map(Fraction, second)])]),
+        *table([("value", "first", "second", "places", "rank"), *value_rows(first, second, as_written)]),
         "Rank total: " + " + ".join(map(plain, own)) + (f" = {plain(observed)}" if len(own) > 1 else ""),
         f"Groups: {count}, with average total {plain(middle)}",
         *table([("total", "groups", "counted", "significant"), *rows]),
@@ -78,13 +80,18 @@ def worked_key(name, first, second, alternative, alpha):
     return f"{name} ({alternative}, alpha {alpha})\n" + "".join(f"  {line}\n" for line in lines)
 
 
+def check_keys(output, keys):
+    for actual, expected in zip(re.split(r"(?<=\n)\n", output), keys, strict=True):
+        assert actual == expected, f"\n{actual}\n{expected}"
+
+
 rng = random.Random(2)
 program = os.environ["PROGRAM"]
 exercises = [draw(rng) for draw in (random_exercise, varied_exercise, many_totals) for _ in range(400)]
 keys = [worked_key(number, *exercise) for number, exercise in enumerate(exercises)]
-output = run([program, "--worked"], exercises)
-for actual, expected in zip(re.split(r"(?<=\n)\n", output), keys, strict=True):
-    assert actual == expected, f"\n{actual}\n{expected}"
+written_keys = [worked_key(number, *exercise, as_written=True) for number, exercise in enumerate(exercises)]
+check_keys(run([program, "--worked"], exercises), keys)
+check_keys(run([program, "--worked", "--as-written"], exercises), written_keys)
 
 *blocks, summary = run([program], exercises).split("\n\n")
 for block, key in zip(blocks, keys, strict=True):
@@ -95,8 +102,10 @@ changed = [number for number, block in enumerate(blocks) if "CHANGED" in block]
 assert 0 < len(changed) < len(exercises)
 assert run([program, "--changed"], exercises) == "".join(f"{blocks[number]}\n\n" for number in changed) + summary
 assert run([program, "--changed", "--worked"], exercises) == "\n".join(keys[number] for number in changed)
+check_keys(run([program, "--changed", "--as-written", "--worked"], exercises), [written_keys[number] for number in changed])
 
 for first, second, _, _ in exercises:
     rng.shuffle(first)
     rng.shuffle(second)
-assert run([program, "--worked"], exercises) == output
+check_keys(run([program, "--worked"], exercises), keys)
+check_keys(run([program, "--worked", "--as-written"], exercises), written_keys)
