@@ -91,6 +91,9 @@ fn run(options: Options) {
     generator.Generator.answer never called and generator.Generator.bell_curve never called
   }
 
+  // **Values are shown as written exactly when the option is given.**
+  claim before worked_text.describe(_, style) { (style == :as_written) == options.as_written }
+
   all = read_exercises(options.file)
   if options.worked {
     print_worked_keys(all, options.changed, if options.as_written { :as_written } else { :plain })

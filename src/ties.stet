@@ -15,7 +15,7 @@ spec fn count_of(value: Fraction, sample: [Fraction]) -> Int {
   sample.count(other => not other.less(value) and not value.less(other))
 }
 
-spec fn Tie.is_true_of(self, value: Fraction, first: [Fraction], second: [Fraction]) -> Bool {
+pub spec fn Tie.is_true_of(self, value: Fraction, first: [Fraction], second: [Fraction]) -> Bool {
   @in_first == count_of(value, first)
     and @in_second == count_of(value, second)
     and @first_place == (first + second).count(other => other.less(value)) + 1

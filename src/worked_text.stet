@@ -14,7 +14,8 @@ pub type ValueStyle = plain | as_written
 pub fn describe(exercise: Exercise, style: ValueStyle) -> Text {
   // **The numbers that are put into words are this exercise's own.**
   claim before working(listed, ranked, solved, alpha) {
-    listed == list_values(exercise, style)
+    (if style == :plain { listed == ties.list(exercise.first, exercise.second) })
+      and (if style == :as_written { listed == spellings.ties_as_written(exercise) })
       and ranked == Ranking.shared(exercise.first, exercise.second)
       and solved == WorkedKey(ranked, exercise.alternative, exercise.alpha)
       and alpha == exercise.alpha

@@ -24,12 +24,30 @@ proof fn repeats_add_nothing(ties: [Tie], first: [Fraction], second: [Fraction])
       tie.is_true_of(b, first, second)
     }
   } by {
-    lower_value_starts_earlier(a, b, first + second)
-    lower_value_starts_earlier(b, a, first + second)
-    tied_values_agree(a, b, first)
-    tied_values_agree(a, b, second)
-    tied_values_agree(a, b, first + second)
+    first_place_names_tie(tie, a, b, first, second)
   }
+}
+
+pub proof fn first_place_names_tie(
+  tie: Tie,
+  a: Fraction,
+  b: Fraction,
+  first: [Fraction],
+  second: [Fraction],
+) {
+  spec pool = first + second
+  claim if pool.has(a)
+      and pool.has(b)
+      and tie.is_true_of(a, first, second)
+      and tie.first_place == pool.count(other => other.less(b)) + 1 {
+    tie.is_true_of(b, first, second)
+  }
+
+  lower_value_starts_earlier(a, b, pool)
+  lower_value_starts_earlier(b, a, pool)
+  tied_values_agree(a, b, first)
+  tied_values_agree(a, b, second)
+  tied_values_agree(a, b, pool)
 }
 
 proof fn each_place_is_kept(ties: [Tie]) {
