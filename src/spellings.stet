@@ -74,3 +74,26 @@ fn finest(spellings: [Spelling], first_place: Int) -> Text {
     else panic("a tie's values were all typed")
   chosen.text
 }
+
+pub proof fn order_is_ignored(exercise: Exercise, reordered: Exercise) {
+  require is_permutation(exercise.first, reordered.first),
+    is_permutation(exercise.second, reordered.second)
+  require is_permutation(exercise.row.first.word_list(), reordered.row.first.word_list()),
+    is_permutation(exercise.row.second.word_list(), reordered.row.second.word_list())
+
+  claim if ties_as_written(exercise) returns before and ties_as_written(reordered) returns after {
+    before == after
+  } by {
+    pool = exercise.first + exercise.second
+    other_pool = reordered.first + reordered.second
+    prove is_permutation(pool, other_pool)
+    ties.order_is_ignored(exercise.first, exercise.second, reordered.first, reordered.second)
+    sample_order_is_ignored(
+      exercise.row.first, exercise.first, pool, reordered.row.first, reordered.first, other_pool,
+    )
+    sample_order_is_ignored(
+      exercise.row.second, exercise.second, pool, reordered.row.second, reordered.second,
+      other_pool,
+    )
+  }
+}

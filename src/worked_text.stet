@@ -95,16 +95,21 @@ fn region_lines(region: Region, alpha: Fraction) -> Text {
 }
 
 // **Reordering a sample never changes a worked key.**
-pub proof fn order_is_ignored(exercise: Exercise, reordered: Exercise) {
+pub proof fn order_is_ignored(exercise: Exercise, reordered: Exercise, style: ValueStyle) {
   require is_permutation(exercise.first, reordered.first),
     is_permutation(exercise.second, reordered.second)
   require exercise.row.name == reordered.row.name, exercise.alternative == reordered.alternative
   require exercise.row.alpha == reordered.row.alpha, exercise.alpha == reordered.alpha
+  require if style == :as_written {
+    is_permutation(exercise.row.first.word_list(), reordered.row.first.word_list())
+      and is_permutation(exercise.row.second.word_list(), reordered.row.second.word_list())
+  }
 
-  claim if describe(exercise, :plain) returns before and describe(reordered, :plain) returns after {
+  claim if describe(exercise, style) returns before and describe(reordered, style) returns after {
     before == after
   } by {
     ties.order_is_ignored(exercise.first, exercise.second, reordered.first, reordered.second)
     ranks.order_is_ignored(exercise.first, exercise.second, reordered.first, reordered.second)
+    if style == :as_written { spellings.order_is_ignored(exercise, reordered) }
   }
 }
