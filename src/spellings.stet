@@ -86,7 +86,6 @@ pub proof fn order_is_ignored(exercise: Exercise, reordered: Exercise) {
   } by {
     pool = exercise.first + exercise.second
     other_pool = reordered.first + reordered.second
-    prove is_permutation(pool, other_pool)
     ties.order_is_ignored(exercise.first, exercise.second, reordered.first, reordered.second)
     sample_order_is_ignored(
       exercise.row.first, exercise.first, pool, reordered.row.first, reordered.first, other_pool,

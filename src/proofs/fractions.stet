@@ -65,8 +65,6 @@ proof fn split_finds_numeral(numeral: Numeral, text: [u8]) {
 pub proof fn text_has_one_value(text: [u8], a: Fraction, b: Fraction) {
   claim if a.is_written_as(text) and b.is_written_as(text) { a == b }
 
-  unfold a.is_written_as(text)
-  unfold b.is_written_as(text)
   prove every numeral: Numeral {
     if numeral.spells(text) { numeral_in(text) == numeral }
   } by {

@@ -44,7 +44,6 @@ proof fn no_spelling_is_lost(
 
   claim every at, spelling in spellings { others.has(spelling) } by {
     word = cell.word_list()[at]
-    prove other_cell.word_list().has(word)
     if other_cell.word_list().find(word) is some(moved) {
       fractions.text_has_one_value(word, sample[at], other_sample[moved])
       prove others[moved] == spelling

@@ -43,6 +43,7 @@ pub proof fn first_place_names_tie(
     tie.is_true_of(b, first, second)
   }
 
+  // Neither value is below the other, so they tie.
   lower_value_starts_earlier(a, b, pool)
   lower_value_starts_earlier(b, a, pool)
   tied_values_agree(a, b, first)
