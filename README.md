@@ -59,12 +59,21 @@ The two middle lines are trials, which each fix one of the generator's faults. T
 
 `counted` says whether a total counts toward the p-value, and `significant` whether it would be significant if it were observed. With more than 30 totals, neighbouring rows that agree in both are merged. The true size is the share of groups whose total is significant. If there are none, the key gives the smallest possible p-value instead.
 
-`--worked` alone doesn't load the generator, so it works even if that's broken. With both options, only the changed exercises get keys, so there may be no output.
+`--worked` alone doesn't load the generator, so it works even if that's broken. With `--changed` too, only the changed exercises get keys, so there may be no output.
+
+`--as-written`, which needs `--worked`, shows each value in the first table as it was typed. For `Heights,13.0 11.80,13 12.5,less,0.05`, that table is:
+
+      value  first  second  places  rank
+      11.80  1      0       1       1
+      12.5   0      1       2       2
+      13.0   1      1       3 to 4  3.5
+
+A number that's in both samples is shown as the first has it. If one sample has it in several spellings, the most finely measured is shown, so `13 13.0` and `13.0 13` both give `13.0`.
 
 ### Exit codes and costs
 It exits with 0 when its output is complete, whether or not anything changed. 1 means a mistake in the exercises, 2 a wrong option or a file that can't be read, and 3 that the generator failed, its answer was refused, or the output was lost.
 
-Sample sizes have no limit, but the method is meant for small ones. Two samples of 50 take about 0.1 s, two of 100 about 2 s and 100 MB, and two of 200 about a minute and 900 MB. One large sample is costly too: 1 value against 10,000 takes about 15 s and 5 GB, or 20 s for its worked key. Otherwise a worked key costs about as much as the report. With both options, a changed exercise pays for each.
+Sample sizes have no limit, but the method is meant for small ones. Two samples of 50 take about 0.1 s, two of 100 about 2 s and 100 MB, and two of 200 about a minute and 900 MB. One large sample is costly too: 1 value against 10,000 takes about 15 s and 5 GB, or 20 s for its worked key. Otherwise a worked key costs about as much as the report. With `--worked --changed`, a changed exercise pays for each. `--as-written` adds a few seconds at most to these.
 
 ## What's proved
 These hold for every run that finishes.
@@ -97,7 +106,9 @@ These hold for every run that finishes.
 - Merged or not, the groups column adds up to the number of groups, and its counted rows, with the observed one, add up to the p-value's numerator.
 - "Significant totals" names totals that some group reaches, and takes in just the significant ones. The true size is the significant rows' share of the groups, and never exceeds alpha. The smallest possible p is the smallest that any group would get.
 - Its answer is the report's.
-- Reordering a sample never changes it. This covers its whole text.
+- With `--as-written`, each value is, character for character, one that was typed in that exercise, and is the number that its row counts and ranks. It's from the first sample if that has the number.
+- `--as-written` changes nothing but those values.
+- Reordering a sample never changes it, with or without `--as-written`. This covers its whole text.
 - `--worked` alone never calls the generator.
 
 **Rounding** an exact p-value or a true size, up to where its digits are put in a line:
@@ -110,7 +121,8 @@ Nothing is proved about the Python. Its p-values have to be numbers from 0 to 1,
 - Cutting the file into rows and cells, finding the columns, a mistake's line, and that every row is reported.
 - src/generator.py, which passes the calls on to the generator, and the mean and variance that a trial gives it.
 - That rounding always finds enough places, and is given that exercise's alpha. That "shared ranks only" is rounded by the same rule.
-- Which rows of a worked key are merged, each row's own `groups` and `counted`, and the average total. Wording the key, which includes the plain decimals and the sum of ranks.
+- Which rows of a worked key are merged, each row's own `groups` and `counted`, and the average total. Wording the key, which includes the plain decimals, the columns' widths and the sum of ranks.
+- That `--as-written` always finds a spelling, picks a sample's most finely measured one, and is refused without `--worked`.
 - Which exercises `--changed` leaves out.
 - Wording the report, which includes putting each number in its line, the old key's four places, the summary, the messages and the exit codes.
 
