@@ -76,54 +76,63 @@ It exits with 0 when its output is complete, whether or not anything changed. 1 
 Sample sizes have no limit, but the method is meant for small ones. Two samples of 50 take about 0.1 s, two of 100 about 2 s and 100 MB, and two of 200 about a minute and 900 MB. One large sample is costly too: 1 value against 10,000 takes about 15 s and 5 GB, or 20 s for its worked key. Otherwise a worked key costs about as much as the report. With `--worked --changed`, a changed exercise pays for each. `--as-written` adds a few seconds at most to these.
 
 ## What's proved
-These hold for every run that finishes.
+These hold for every run that finishes. The proofs start once a row's five cells have been picked out, and end with the numbers and conclusions that are to be printed. Reading the CSV before that, and putting the results into words after it, are only tested, unless a rule says otherwise.
 
-**Reading,** from where a row's five cells have been picked out:
-- Each value and alpha is exactly the decimal that was written, and a sample has all of its cell's values, in order. Every decimal with an exponent from -999 to 999 is read as a number, and nothing else is.
-- Those cells are refused only for a blank name, an empty sample, a value that isn't a number, an unknown alternative, or an alpha that isn't between 0 and 1.
+**Reading an exercise:**
+- Each value and alpha is exactly the decimal that was written, and a sample has all of its cell's values, in order.
+- Any decimal counts as a number, as long as its exponent, if it has one, is from -999 to 999. Nothing else does.
+- An exercise is refused only for a blank name, an empty sample, a value that isn't a number, an unknown alternative, or an alpha that isn't between 0 and 1.
 
 **The new answer:**
-- Each rank total's count is the true one, and the counts add up exactly to the number of ways to choose the group.
 - Tied values share a rank, and a larger value has a larger rank.
-- Reordering a sample never changes the new answer.
-- The new p-value is exactly the share of groups whose total is at least as unusual. It's significant exactly when that fraction is at most alpha.
+- The number of groups with each rank total is right, and those numbers add up exactly to the number of ways to choose the group.
+- The p-value is exactly the share of groups whose total is at least as unusual as the first sample's. For `two-sided`, that means at least as far from the average total.
+- It's significant exactly when that fraction is at most alpha.
+- Reordering a sample never changes it.
 
-**The old key,** from where the Python returns it:
-- It's the key that the generator gave for that exercise's cells.
-- Its rank total is the one that input order gives, where the smaller of two values has the lower rank, and so does the earlier of two that tie. Only another total is refused as wrong.
-- Once the generator has failed, or an answer of its has been refused, no more output is written.
+**The old key:**
+- It's what the Python returned when it was given that exercise's cells.
+- Once the generator has failed, or one of its answers has been refused, nothing more is added to the report or the keys.
 
-**The cause,** up to where it's put into words:
-- An exercise is marked as changed exactly when the two conclusions differ.
-- Ties are never blamed in an exercise that has none. There, the exact count alone gives the new answer.
-- In one that has ties, the cause follows from the two trials as the table says.
-- "Exact count only" is the exact answer for ranks in input order, with that exercise's alternative and alpha.
-- "Shared ranks only" is what the generator's bell curve gave for the shared ranks' total, with that exercise's alternative and alpha. If all the values are equal, its p-value is 1. The formulas for the curve's mean and variance are only tested.
+**The cause:**
+- An exercise is marked as changed exactly when the old key and the new answer reach different conclusions.
+- Ties are never blamed in an exercise that has none. There, exact counting alone gives the new answer.
+- In an exercise that has ties, the cause follows from the two trials, as in the table of causes above.
+- "Exact count only" is the exact answer when ties are broken by input order.
+- "Shared ranks only" is what the generator's bell curve gave for the shared ranks' total, or 1 if all the values are equal. The mean and variance that the curve is given are only tested.
+- Both trials use that exercise's alternative and alpha.
 
-**A worked key,** up to where its numbers are put into words:
-- Its first table has each distinct value once, in order, with its true counts, places and rank.
-- Each total that some group reaches is in just one row of the second table. That row calls it significant exactly when the new answer would be significant for a split of the same values with that total.
-- Merged or not, the groups column adds up to the number of groups, and its counted rows, with the observed one, add up to the p-value's numerator.
-- "Significant totals" names totals that some group reaches, and takes in just the significant ones. The true size is the significant rows' share of the groups, and never exceeds alpha. The smallest possible p is the smallest that any group would get.
-- Its answer is the report's.
-- With `--as-written`, each value is, character for character, one that was typed in that exercise, and is the number that its row counts and ranks. It's from the first sample if that has the number.
-- `--as-written` changes nothing but those values.
-- Reordering a sample never changes it, with or without `--as-written`. This covers its whole text.
-- `--worked` alone never calls the generator.
+**A worked key:**
+- The first table has one row for each distinct number, lowest first, with the right counts, places and rank. Without `--as-written`, the value that a row shows is only tested.
+- With `--as-written`, the value that a row shows is that row's number, character for character as it was typed in that exercise. It comes from the first sample if that has the number.
+- `--as-written` changes none of the key's counts, ranks, totals or conclusions.
+- Each total that some group reaches is in just one row of the second table. That row calls it significant exactly when the new answer would be, if the same values were split so as to give the first sample that total.
+- The `groups` column adds up to the number of groups. Its counted and observed rows add up to the p-value's numerator. Each row's own `groups` and `counted` are only tested.
+- The limits in "Significant totals" are totals that some group reaches, and they take in all the significant totals and no others.
+- The true size is the share of groups that are in significant rows, and it never exceeds alpha. The smallest possible p is the smallest that any group would get.
+- The key's answer is the report's new answer.
+- Reordering a sample never changes a key, with or without `--as-written`. This is proved of its whole text.
+- `--worked` without `--changed` never calls the generator.
 
-**Rounding** an exact p-value or a true size, up to where its digits are put in a line:
-- The decimal is the nearest one of its length. It never shows 0 for a p-value that isn't, and is above alpha exactly when the fraction is. It has the fewest places, from four up, that allow this.
+**Rounding** an exact p-value or a true size:
+- The decimal is the nearest one with that many places.
+- It shows 0 only if the fraction is 0, and it's above alpha exactly when the fraction is. It has the fewest places, from four up, that allow this.
 
 ## What's checked on every call
-Nothing is proved about the Python. Its p-values have to be numbers from 0 to 1, and its rank total has to be the one that input order gives. Beyond that, its p-values and conclusions are taken at its word, so any other mistake in it would be blamed on ties or the approximation.
+Nothing is proved about the Python, so each of its answers is checked, and the run stops at one that fails:
+- A p-value has to be a number from 0 to 1.
+- The rank total has to be the one that comes from breaking ties by input order, where the earlier of two equal values gets the lower rank. This check is proved to refuse every other total, and never the right one.
+
+Beyond that, its p-values and conclusions are taken at its word, so any other mistake in it would be blamed on ties or the approximation.
 
 ## What's only tested
-- Cutting the file into rows and cells, finding the columns, a mistake's line, and that every row is reported.
-- src/generator.py, which passes the calls on to the generator, and the mean and variance that a trial gives it.
+Besides the gaps named above:
+- Cutting the file into rows and cells, finding the columns, and a mistake's line.
+- That every exercise gets its report or key, and which ones `--changed` leaves out.
+- src/generator.py, which passes the calls on to the generator.
 - That rounding always finds enough places, and is given that exercise's alpha. That "shared ranks only" is rounded by the same rule.
-- Which rows of a worked key are merged, each row's own `groups` and `counted`, and the average total. Wording the key, which includes the plain decimals, the columns' widths and the sum of ranks.
-- That `--as-written` always finds a spelling, picks a sample's most finely measured one, and is refused without `--worked`.
-- Which exercises `--changed` leaves out.
-- Wording the report, which includes putting each number in its line, the old key's four places, the summary, the messages and the exit codes.
+- Which rows of a worked key are merged, its average total and its sum of ranks.
+- That `--as-written` always finds a spelling, picks a sample's most finely measured one, changes no text outside the value column, and is refused without `--worked`.
+- All wording and layout, which includes putting each number and conclusion in its line, the columns' widths, the old key's four places, the summary, the messages and the exit codes.
 
 Generated files, in many layouts and with many kinds of mistake, test the reading. One script checks the whole report for 3,000 random exercises against a list of every group, and against the generator run by itself. In half of them each value has a spelling of its own, and alpha is often at or next to the p-value. Another writes the worked keys of 1,200 exercises from every split, and compares the whole output under each option. A third checks large samples against closed formulas. A fourth builds the program around a generator that raises an exception, exits, or gives something that isn't a p-value.
