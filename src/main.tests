@@ -360,6 +360,33 @@ test "a mistake anywhere in the file stops the run before any answer" with scena
   })
 }
 
+test "ditto marks are refused with their row's line, under every option" with scenarios {
+  (input, line) = each(
+    (
+      "name,source,first,second,alternative,alpha\nA,Week 1,1 2 3,4 5 6,less,0.05\n"
+        + "B,\",1 2 3,4 5 6,less,0.05\nC,\",7 8 9,4 5 6,less,0.05\n",
+      3,
+    ),
+    (
+      "name,first,second,alternative,alpha,source\nA,1 2 3,4 5 6,less,0.05,Week 1\n"
+        + "B,1 2 3,4 5 6,less,0.05,\"\nC,1 2 3,4 5 6,two-sided,0.05,\"\n",
+      3,
+    ),
+    (
+      "name,first,second,alternative,alpha\r\nPots,1 2 3,4 5 6,less,0.05\r\n\r\n"
+        + "\" ,1 2 3,4 5 6,two-sided,0.05\r\n\",1 2 3,4 5 6,greater,0.05\r\n",
+      4,
+    ),
+  )
+  options = each("", "--changed", "--worked", "--worked --changed", "--worked --as-written")
+  with_tool(() => {
+    expect run_command(options, input: input) == CommandResult {
+      exit_code: 1,
+      stderr: "recheck: line {line}: a lone quote may be a ditto mark, so write the cell out\n",
+    }
+  })
+}
+
 test "a missing file or a wrong option exits with 2" with scenarios {
   with_tool(() => {
     expect run_command("x")
