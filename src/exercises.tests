@@ -3,6 +3,7 @@ import ./helpers { Scores, number, numbers, written }
 
 const header = "name,first,second,alternative,alpha\n"
 const one_row = "a,1,2,less,0.05\n"
+const ditto = `"`
 
 fn mistake_in(text: [u8]) -> Text {
   _ = read(text) catch e { return e.message }
@@ -71,22 +72,35 @@ data Layout {
 
 fn Layout.line(self, cells: [Text]) -> Text {
   quote = if @is_quoted { "\"" } else { "" }
-  var padded = cells.map(cell => "{quote}{@padding.text}{cell}{@padding.text}{quote}")
+  var padded = cells.map(cell => {
+    if cell.trim() == ditto { cell } else { "{quote}{@padding.text}{cell}{@padding.text}{quote}" }
+  })
+
   var rng = random.new(@order_seed)
   rng.shuffle(edit padded)
   padded.join(",")
 }
 
-fn Layout.write(self, rows: [Row]) -> Text {
+// Ditto marks, typed in place of one column's cells in a run of rows.
+data Dittos { column: u8, first_row: u8, row_count: RunLength, padding: Padding }
+type RunLength = Int where 1 <= it <= 4
+
+fn Layout.write(self, rows: [Row], dittos: [Dittos] = []) -> Text {
   var names: List<Text> = ["name", "first", "second", "alternative", "alpha"]
   for is_named in @other_columns {
     names.push(if is_named { "note" } else { "" })
   }
 
   var lines: List<Text> = [@line(names)]
-  for row in rows {
+  for at, row in rows {
     var cells: List<Text> = [row.name, row.first, row.second, row.alternative, row.alpha]
     cells.grow_to(names.size, "7")
+    for run in dittos {
+      if 0 <= at - Int(run.first_row) % rows.size < run.row_count {
+        cells[Int(run.column) % cells.size] = "{ditto}{run.padding.text}"
+      }
+    }
+
     lines.push(@line(cells))
   }
 
@@ -115,6 +129,33 @@ fn rows_of(drawn: [Drawn]) -> List<Row> {
 test "every row is read as written, however the file is laid out" (drawn: [Drawn], layout: Layout) {
   rows = rows_of(drawn)
   expect read(layout.write(rows)).map(exercise => exercise.row) == rows
+}
+
+test "a file with ditto marks is refused, however it's laid out" (
+  drawn: [Drawn],
+  layout: Layout,
+  dittos: [Dittos],
+) {
+  if drawn.is_empty() or dittos.is_empty() { return }
+  expect read(layout.write(rows_of(drawn), dittos)) fails Mistake { .. }
+}
+
+// Each bit of `marks` puts a ditto mark in place of one cell.
+fn with_dittos(line: Str, marks: Int) -> Text {
+  cells = line.split(',').list()
+  List.filled_by(cells.size, at => if (marks >> at) % 2 == 1 { ditto } else { cells[at] }).join(",")
+}
+
+// Drawing seldom gives quotes that all pair up and still leave a row of the right length.
+test "two rows are refused, whichever of their cells are ditto marks" {
+  top = "name,first,second,alternative,alpha,book,page,note"
+  upper_marks = each(0..256)
+  upper = with_dittos("a,1,2,less,0.05,Moore,12,easy", upper_marks)
+  files = List.filled_by(256, marks => {
+    "{top}\n{upper}\n{with_dittos("b,3,4,less,0.1,Rice,40,hard", marks)}\n"
+  })
+
+  expect files.first_where(text => text.contains(ditto) and mistake_in(text) == "none") is none
 }
 
 test "a file may have no exercises, but needs its header" {
