@@ -2,6 +2,10 @@
 
 ## Open questions about the spec
 - **Which value does `--as-written` show if one sample has the same number in several spellings,** such as `13 13.0`? The ticket doesn't say. Showing the first one typed would let reordering change a key, against rule 2. So it shows the most finely measured, which is the one with the most decimal places once its exponent is applied: `13.0` over `13`, and `1000` over `1E3`. Of those that are equally fine, it shows the first in ASCII order: `+13` over `13`. The second sample's spellings count only if the first doesn't have the number.
+- **Should ditto marks be refused when no one cell has both a comma and a line break?** The ticket says that other quoted cells are read as before, but also that ditto marks never hide an exercise, and a few files can't have both. Under a header of eight columns, these two lines are one valid row, so C would vanish. Rule 12 wins. A row is also refused if one cell is blank but for a line break, and the cells that begin and end with a comma hold enough commas for another row.
+
+      B,1 2 3,4 5 6,less,0.05,",","
+      ",",7 8 9,less,0.05,Rice,40,"
 
 The nine earlier questions are settled, and listed at the end.
 
@@ -17,11 +21,13 @@ The nine earlier questions are settled, and listed at the end.
 9. Merged or not, a worked key's groups column adds up to the number of groups, and its counted rows, with the observed one, add up to the p-value's numerator.
 10. With `--as-written`, each value in the first table is, character for character, one that was typed in that exercise, and is the number that its row counts and ranks.
 11. `--as-written` changes nothing in a key but the value column and its width.
+12. In a file whose only stray quotes are ditto marks, no exercise vanishes or takes another's numbers. The file is refused instead.
 
 ## Other rules
 - Values are compared as exact decimals, so 2, 2.0 and 20e-1 tie. An exponent may be from -999 to 999.
 - An exercise needs a name, at least one value in each sample, and an alpha above 0 and below 1. Names may repeat.
 - The first mistake in the file is reported with its line, and then no exercise is solved.
+- The message about ditto marks gives the line where their row starts, and a lone CR in a quoted cell counts as a line break. If the marks leave the row as invalid CSV, as an odd number of them does, that fault is reported instead.
 - Columns may come in any order. Other columns, blank rows and spaces around a cell are ignored. The header is the first row that isn't blank, and names each of the five columns once. Every later row that isn't blank has as many cells as it does.
 - An exact p-value's fraction isn't reduced. A p-value's decimal is the nearest one, with a half rounded up. It has four places, or the fewest more that don't show 0 or cross alpha. Only the old key's always has four, as the generator prints it.
 - If every value in an exercise is equal, the "shared ranks only" trial has no bell curve, and its p-value is 1.

@@ -35,6 +35,11 @@ The two middle lines are trials, which each fix one of the generator's faults. T
 | each of them | ties or the approximation, either alone |
 | neither of them alone | ties and the approximation together |
 
+### Typing a file by hand
+Write each cell out, and don't use a ditto mark (`"`). CSV reads two of them as the quotes around one cell, which joins their rows. So a quoted cell is refused if it holds both a comma and a line break, and begins with one of them, spaces and tabs aside. So is a row that can be read as two whole rows, with a ditto mark at the end of one and the start of the next.
+
+Other stray quotes can still pair up, and hide an exercise with no warning. If one row has `"Week 1` and a later one has `Week 2"` in that column, everything between them is one cell. So check the summary's count of exercises.
+
 ### Options
 `--changed` leaves out the exercises whose conclusion stands. The summary still counts them all.
 
@@ -127,7 +132,7 @@ Beyond that, its p-values and conclusions are taken at its word, so any other mi
 
 ## What's only tested
 Besides the gaps named above:
-- Cutting the file into rows and cells, finding the columns, and a mistake's line.
+- Cutting the file into rows and cells, refusing ditto marks, finding the columns, and a mistake's line.
 - That every exercise gets its report or key, and which ones `--changed` leaves out.
 - src/generator.py, which passes the calls on to the generator.
 - That rounding always finds enough places, and is given that exercise's alpha. That "shared ranks only" is rounded by the same rule.
@@ -135,4 +140,4 @@ Besides the gaps named above:
 - That `--as-written` always finds a spelling, picks a sample's most finely measured one, changes no text outside the value column, and is refused without `--worked`.
 - All wording and layout, which includes putting each number and conclusion in its line, the columns' widths, the old key's four places, the summary, the messages and the exit codes.
 
-Generated files, in many layouts and with many kinds of mistake, test the reading. One script checks the whole report for 3,000 random exercises against a list of every group, and against the generator run by itself. In half of them each value has a spelling of its own, and alpha is often at or next to the p-value. Another writes the worked keys of 1,200 exercises from every split, and compares the whole output under each option. A third checks large samples against closed formulas. A fourth builds the program around a generator that raises an exception, exits, or gives something that isn't a p-value.
+Generated files, in many layouts and with many kinds of mistake, test the reading. Ditto marks are also tried in every choice of cells in two rows of eight columns. One script checks the whole report for 3,000 random exercises against a list of every group, and against the generator run by itself. In half of them each value has a spelling of its own, and alpha is often at or next to the p-value. Another writes the worked keys of 1,200 exercises from every split, and compares the whole output under each option. A third checks large samples against closed formulas. A fourth builds the program around a generator that raises an exception, exits, or gives something that isn't a p-value.

@@ -387,6 +387,19 @@ test "ditto marks are refused with their row's line, under every option" with sc
   })
 }
 
+test "other quoted cells are read, even over several lines" with scenarios {
+  input = "name,first,second,alternative,alpha,source\n"
+    + "A,\"\n1 2 3\",4 5 6,less,0.05,\"Week 1, page 2\nWeek 2, page 7\"\n"
+    + "B,1 2 3,4 5 6,two-sided,0.05,\"\"\"\"\n"
+    + "D,1 2,3,less,0.5,\", and so on\"\n"
+  plain = header + "A,1 2 3,4 5 6,less,0.05\nB,1 2 3,4 5 6,two-sided,0.05\nD,1 2,3,less,0.5\n"
+  with_tool(() => {
+    expected = run_command("", input: plain).stdout
+    expect expected.ends_with("Changed: 1 of 3 exercises\n  B\n")
+    expect run_command("", input: input) == CommandResult { stdout: expected }
+  })
+}
+
 test "a missing file or a wrong option exits with 2" with scenarios {
   with_tool(() => {
     expect run_command("x")
