@@ -46,6 +46,27 @@ test "a trial's p-value just above alpha isn't shown as alpha" with scenarios {
   })
 }
 
+test "a heading's sizes show that a space between thousands separates values" with scenarios {
+  input = header
+    + "Rents,1 200 1 350 1 400,980 950 900,greater,0.05\n"
+    + "Rents again,1200 1350 1400,980 950 900,greater,0.05\n"
+  expected = """
+    Rents (sizes 6 and 3, greater, alpha 0.05): the conclusion stands
+      old key     rank total 21  not significant  p = 0.9899
+      new answer  rank total 21  not significant  p = 84/84 = 1.0000
+
+    Rents again (sizes 3 and 3, greater, alpha 0.05): the conclusion stands
+      old key     rank total 15  significant  p = 0.0248
+      new answer  rank total 15  significant  p = 1/20 = 0.0500
+
+    Changed: 0 of 2 exercises
+
+    """
+  with_tool(() => {
+    expect run_command("", input: input) == CommandResult { stdout: expected }
+  })
+}
+
 const four_exercises = """
   name,first,second,alternative,alpha
   Seedlings,12.1 13.4 11.8 12.9 13.0,14.2 15.1 13.8 14.9 13.2,less,0.05
