@@ -7,9 +7,17 @@ import ./exact
 import ./exercises { Exercise }
 import ./fractions { Fraction, are_digits }
 import ./generator { Estimate, Key }
+import ./ranks { Ranking }
 import ./recheck { Cause, Recheck }
 
 pub fn describe(exercise: Exercise, checked: Recheck) -> Text {
+  // **The heading says how many values were ranked for each sample.**
+  spec name = printf.replace_control_chars(exercise.row.name)
+  spec ranked = Ranking.shared(exercise.first, exercise.second)
+  claim result.starts_with(
+    "{name} (sizes {ranked.first_size} and {ranked.ranks.size - ranked.first_size}, "
+  )
+
   verdict = if checked.change is some(change) {
     "CHANGED by {blame(change.cause)}"
   } else {

@@ -118,7 +118,8 @@ def check(exercise, block, key_line):
     for label, _, is_significant, p in actual[1:]:
         assert (Fraction(p.split()[-1]) <= Fraction(alpha)) == is_significant, (exercise, block, label)
 
-    assert heading.endswith(f" ({alternative}, alpha {alpha}): {verdict}"), (exercise, block, verdict)
+    sizes = f"sizes {len(first)} and {len(second)}"
+    assert heading.endswith(f" ({sizes}, {alternative}, alpha {alpha}): {verdict}"), (exercise, block, verdict)
     assert actual == expected, (exercise, block, expected)
     _, total, conclusion, p = cells[0]
     assert key_line.endswith(f": rank total {total}, p = {p}, {conclusion}"), (block, key_line)

@@ -13,7 +13,9 @@ def run(text, *options):
 def exact_p(first, second, alternative):
     row = f"large,{' '.join(map(str, first))},{' '.join(map(str, second))},{alternative},0.05"
     text = f"name,first,second,alternative,alpha\n{row}\n"
-    unusual, count = map(int, re.search(r"new answer.* p = (\d+)/(\d+)", run(text)).groups())
+    report = run(text)
+    assert report.startswith(f"large (sizes {len(first)} and {len(second)}, "), report
+    unusual, count = map(int, re.search(r"new answer.* p = (\d+)/(\d+)", report).groups())
 
     key = run(text, "--worked")
     rows = re.findall(r"(\d+) +(observed|yes|no) +(?:yes|no)\n", key)
