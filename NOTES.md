@@ -22,6 +22,7 @@ The nine earlier questions are settled, and listed at the end.
 10. With `--as-written`, each value in the first table is, character for character, one that was typed in that exercise, and is the number that its row counts and ranks.
 11. `--as-written` changes nothing in a key but the value column and its width.
 12. In a file whose only stray quotes are ditto marks, no exercise vanishes or takes another's numbers. The file is refused instead.
+13. The sizes in a report's heading are the numbers of values that were ranked for that exercise's two samples.
 
 ## Other rules
 - Values are compared as exact decimals, so 2, 2.0 and 20e-1 tie. An exponent may be from -999 to 999.

@@ -15,7 +15,7 @@ With no file, it reads standard input. Each exercise is a row of CSV:
 
 `first` and `second` are the samples, as decimal numbers with spaces between them. `alternative` is `less`, `greater` or `two-sided`, where `less` means that the first sample tends to be lower. That row gives:
 
-    Quiz scores (less, alpha 0.05): CHANGED by ties
+    Quiz scores (sizes 5 and 6, less, alpha 0.05): CHANGED by ties
       old key            rank total 18  significant      p = 0.0142
       shared ranks only  rank total 22  not significant  p = 0.0609
       exact count only   rank total 18  significant      p = 7/462 = 0.0152
@@ -24,7 +24,7 @@ With no file, it reads standard input. Each exercise is a row of CSV:
     Changed: 1 of 1 exercise
       Quiz scores
 
-The rank total is the first sample's. Of the 462 ways to choose 5 of the 11 ranks, 50 have a total of 22 or less. The old key's p-value has four places, as the generator prints it, so it can look like 0 or seem to be on the wrong side of alpha. The other lines get more places when they need them.
+The sizes are the numbers of values in the two samples, and the rank total is the first sample's. Of the 462 ways to choose 5 of the 11 ranks, 50 have a total of 22 or less. The old key's p-value has four places, as the generator prints it, so it can look like 0 or seem to be on the wrong side of alpha. The other lines get more places when they need them.
 
 The two middle lines are trials, which each fix one of the generator's faults. They appear when a changed exercise has ties, and they decide the cause:
 
@@ -36,6 +36,8 @@ The two middle lines are trials, which each fix one of the generator's faults. T
 | neither of them alone | ties and the approximation together |
 
 ### Typing a file by hand
+A space always separates values, even between thousands. So `1 200` is the two values 1 and 200, and you need to write `1200`. The sizes in the report's headings show how many values were read.
+
 Write each cell out, and don't use a ditto mark (`"`). CSV reads two of them as the quotes around one cell, which joins their rows. So a quoted cell is refused if it holds both a comma and a line break, and begins with one of them, spaces and tabs aside. So is a row that can be read as two whole rows, with a ditto mark at the end of one and the start of the next.
 
 Other stray quotes can still pair up, and hide an exercise with no warning. If one row has `"Week 1` and a later one has `Week 2"` in that column, everything between them is one cell. So check the summary's count of exercises.
@@ -87,6 +89,8 @@ These hold for every run that finishes. The proofs start once a row's five cells
 - Each value and alpha is exactly the decimal that was written, and a sample has all of its cell's values, in order.
 - Any decimal counts as a number, as long as its exponent, if it has one, is from -999 to 999. Nothing else does.
 - An exercise is refused only for a blank name, an empty sample, a value that isn't a number, an unknown alternative, or an alpha that isn't between 0 and 1.
+
+**A heading in the report** gives the number of values that were ranked for each sample, as plain digits. This is proved of its text.
 
 **The new answer:**
 - Tied values share a rank, and a larger value has a larger rank.

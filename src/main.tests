@@ -12,7 +12,7 @@ fn with_tool(scene: fn()) {
 
 test "exercises come from a file or from standard input" with scenarios {
   expected = """
-    Quiz (less, alpha 0.05): CHANGED by ties
+    Quiz (sizes 5 and 6, less, alpha 0.05): CHANGED by ties
       old key            rank total 18  significant      p = 0.0142
       shared ranks only  rank total 22  not significant  p = 0.0609
       exact count only   rank total 18  significant      p = 7/462 = 0.0152
@@ -30,7 +30,7 @@ test "exercises come from a file or from standard input" with scenarios {
 
 test "a trial's p-value just above alpha isn't shown as alpha" with scenarios {
   expected = """
-    Close (less, alpha 0.05): CHANGED by ties
+    Close (sizes 6 and 4, less, alpha 0.05): CHANGED by ties
       old key            rank total 24    significant      p = 0.0275
       shared ranks only  rank total 25.5  not significant  p = 0.05004
       exact count only   rank total 24    significant      p = 7/210 = 0.0333
@@ -80,17 +80,17 @@ const seedlings = header + "Seedlings,12.1 13.4 11.8 12.9 13.0,14.2 15.1 13.8 14
 
 test "--changed leaves out a conclusion that stands, but still counts it" with scenarios {
   expected = """
-    Reaction times (two-sided, alpha 0.05): CHANGED by the approximation
+    Reaction times (sizes 3 and 3, two-sided, alpha 0.05): CHANGED by the approximation
       old key     rank total 6  significant      p = 0.0495
       new answer  rank total 6  not significant  p = 2/20 = 0.1000
 
-    Hours of sleep (greater, alpha 0.05): CHANGED by ties and the approximation together
+    Hours of sleep (sizes 6 and 3, greater, alpha 0.05): CHANGED by ties and the approximation together
       old key            rank total 36  not significant  p = 0.0607
       shared ranks only  rank total 36  not significant  p = 0.0560
       exact count only   rank total 36  not significant  p = 7/84 = 0.0833
       new answer         rank total 36  significant      p = 4/84 = 0.0476
 
-    Taste (two-sided, alpha 0.05): CHANGED by ties or the approximation, either alone
+    Taste (sizes 4 and 4, two-sided, alpha 0.05): CHANGED by ties or the approximation, either alone
       old key            rank total 11  significant      p = 0.0433
       shared ranks only  rank total 13  not significant  p = 0.1292
       exact count only   rank total 11  not significant  p = 4/70 = 0.0571
@@ -502,7 +502,7 @@ const quiz_key = RawKey { total: 18, estimate: RawEstimate { p: 0.0142, is_signi
 fn expect_stop_at_quiz(problem: Str) {
   input = header + "Before,1,2,less,0.1\nQuiz,6 3 5 6 7,9 6 7 6 6 7,less,0.05\nAfter,1,2,less,0.1\n"
   stdout = """
-    Before (less, alpha 0.1): the conclusion stands
+    Before (sizes 1 and 1, less, alpha 0.1): the conclusion stands
       old key     rank total 1  not significant  p = 0.1587
       new answer  rank total 1  not significant  p = 1/2 = 0.5000
 

@@ -32,12 +32,14 @@ pub fn describe(exercise: Exercise, checked: Recheck) -> Text {
   }
 
   lines.push(exact_line("new answer", checked.answer, exercise.alpha))
-  "{heading(exercise)}: {verdict}\n{unicode.format_table(lines, [])}"
+  sizes = "sizes {exercise.first.size} and {exercise.second.size}, "
+  "{heading(exercise, sizes)}: {verdict}\n{unicode.format_table(lines, [])}"
 }
 
-pub fn heading(exercise: Exercise) -> Text {
+// `lead` goes first in the parentheses. A worked key's heading has none.
+pub fn heading(exercise: Exercise, lead: Str = "") -> Text {
   name = printf.replace_control_chars(exercise.row.name)
-  "{name} ({exercise.alternative.word}, alpha {exercise.row.alpha})"
+  "{name} ({lead}{exercise.alternative.word}, alpha {exercise.row.alpha})"
 }
 
 table blame(cause: Cause) -> Str {

@@ -40,7 +40,7 @@ def answer(first, second, alternative, alpha):
 """
 
 BEFORE = """\
-Before (less, alpha 0.1): the conclusion stands
+Before (sizes 1 and 1, less, alpha 0.1): the conclusion stands
   old key     rank total 1  not significant  p = 0.1587
   new answer  rank total 1  not significant  p = 1/2 = 0.5000
 
