@@ -46,6 +46,45 @@ test "a trial's p-value just above alpha isn't shown as alpha" with scenarios {
   })
 }
 
+test "a trial is judged by alpha as it's written, and the old key isn't" with scenarios {
+  input = header
+    + "C,1 2,2 1,two-sided,0.99999999999999999\n"
+    + "Just under,1 2,2 1,less,0.49999999999999999\n"
+    + "At alpha,1 2,2 1,less,0.5\n"
+  expected = """
+    C (sizes 2 and 2, two-sided, alpha 0.99999999999999999): CHANGED by ties
+      old key            rank total 4  significant      p = 0.4386
+      shared ranks only  rank total 5  not significant  p = 1.0000
+      exact count only   rank total 4  significant      p = 4/6 = 0.6667
+      new answer         rank total 5  not significant  p = 6/6 = 1.0000
+
+    Just under (sizes 2 and 2, less, alpha 0.49999999999999999): CHANGED by ties
+      old key            rank total 4  significant      p = 0.2193
+      shared ranks only  rank total 5  not significant  p = 0.5000
+      exact count only   rank total 4  significant      p = 2/6 = 0.3333
+      new answer         rank total 5  not significant  p = 5/6 = 0.8333
+
+    At alpha (sizes 2 and 2, less, alpha 0.5): CHANGED by ties and the approximation together
+      old key            rank total 4  significant      p = 0.2193
+      shared ranks only  rank total 5  significant      p = 0.5000
+      exact count only   rank total 4  significant      p = 2/6 = 0.3333
+      new answer         rank total 5  not significant  p = 5/6 = 0.8333
+
+    Changed: 3 of 3 exercises
+      C
+      Just under
+      At alpha
+
+    """
+  with_tool(() => {
+    expect run_command("", input: input) == CommandResult { stdout: expected }
+
+    // The generator reads this alpha as 0.5.
+    key = run_command("", input: header + "a,1 4,2 3,less,0.49999999999999999").stdout.lines()[1]
+    expect key == "  old key     rank total 5  significant      p = 0.5000"
+  })
+}
+
 test "a heading's sizes show that a space between thousands separates values" with scenarios {
   input = header
     + "Rents,1 200 1 350 1 400,980 950 900,greater,0.05\n"
