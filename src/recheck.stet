@@ -3,6 +3,7 @@
 import tasks
 import ./exact
 import ./exercises { Exercise, Row }
+import ./fractions { Fraction }
 import ./generator { Estimate, Generator, Key }
 import ./ranks { Ranking, are_all_tied, are_distinct, input_order_total }
 
@@ -112,6 +113,14 @@ pub fn Recheck.of_exercise(exercise: Exercise) -> Recheck {
         exercise.row,
       )
     }
+  }
+
+  // **It's significant exactly when its p-value is at most alpha as written.**
+  claim if succeeds
+      and result.change is some(change)
+      and change.trials is some(trials)
+      and Fraction.read(trials.ties_fixed.p.without_exponent()) is some(p) {
+    trials.ties_fixed.is_significant == not exercise.alpha.less(p)
   }
 
   key = old_key(exercise)

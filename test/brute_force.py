@@ -54,6 +54,14 @@ def varied_exercise(rng):
     return first, second, alternative, spell(rng, min(max(units, 1), 10**places - 1), places)
 
 
+def balanced_exercise(rng):
+    """Has a bell curve p-value of exactly 0.5 or 1, and an alpha that a float may not tell from it."""
+    first, _, alternative, _ = random_exercise(rng)
+    places = rng.randint(14, 22)
+    units = 10**places - 1 if alternative == "two-sided" else 10**places // 2 + rng.randint(-1, 1)
+    return first, rng.sample(first, len(first)), alternative, spell(rng, units, places)
+
+
 def run(command, exercises):
     rows = [
         f"{number},{' '.join(map(str, first))},{' '.join(map(str, second))},{alternative},{alpha}\n"
@@ -101,7 +109,8 @@ def check(exercise, block, key_line):
     groups = comb(len(shared), len(first))
     old_total, old_exact, old_curve = solve(by_order, len(first), alternative)
     new_total, new_exact, new_curve = solve(shared, len(first), alternative)
-    old, ties_fixed, count_fixed, new = (p <= Fraction(alpha) for p in (old_curve, new_curve, old_exact, new_exact))
+    old = old_curve <= float(alpha)
+    ties_fixed, count_fixed, new = (p <= Fraction(alpha) for p in (new_curve, old_exact, new_exact))
 
     verdict = "the conclusion stands" if old == new else VERDICTS[ties_fixed == new, count_fixed == new]
     expected = [("old key", old_total, old, f"{old_curve:.4f}")]
@@ -134,6 +143,7 @@ def main():
     rng = random.Random(1)
     program = [os.environ["PROGRAM"]]
     exercises = [random_exercise(rng) for _ in range(1500)] + [varied_exercise(rng) for _ in range(1500)]
+    exercises += [balanced_exercise(rng) for _ in range(200)]
     report = run(program, exercises)
     *blocks, summary = report.split("\n\n")
     key_lines = run([sys.executable, GENERATOR], exercises).splitlines()
