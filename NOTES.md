@@ -23,6 +23,7 @@ The nine earlier questions are settled, and listed at the end.
 11. `--as-written` changes nothing in a key but the value column and its width.
 12. In a file whose only stray quotes are ditto marks, no exercise vanishes or takes another's numbers. The file is refused instead.
 13. The sizes in a report's heading are the numbers of values that were ranked for that exercise's two samples.
+14. "Shared ranks only" is significant exactly when its p-value is at most alpha as written, and its conclusion never disagrees with the p-value that it shows.
 
 ## Other rules
 - Values are compared as exact decimals, so 2, 2.0 and 20e-1 tie. An exponent may be from -999 to 999.
@@ -31,6 +32,7 @@ The nine earlier questions are settled, and listed at the end.
 - The message about ditto marks gives the line where their row starts, and a lone CR in a quoted cell counts as a line break. If the marks leave the row as invalid CSV, as an odd number of them does, that fault is reported instead.
 - Columns may come in any order. Other columns, blank rows and spaces around a cell are ignored. The header is the first row that isn't blank, and names each of the five columns once. Every later row that isn't blank has as many cells as it does.
 - An exact p-value's fraction isn't reduced. A p-value's decimal is the nearest one, with a half rounded up. It has four places, or the fewest more that don't show 0 or cross alpha. Only the old key's always has four, as the generator prints it.
+- The p-value of "shared ranks only" is the shortest decimal that stands for the generator's float, as Python prints it.
 - If every value in an exercise is equal, the "shared ranks only" trial has no bell curve, and its p-value is 1.
 - If the generator fails or crashes, or gives a p-value that isn't a number from 0 to 1, or a rank total that input order doesn't, the output stops before that exercise. There's no summary, and the message names the exercise. `--worked` alone never asks the generator.
 - Without `--as-written`, a worked key writes each value as an exact plain decimal, however long, so 1e999 has 1,000 digits. Any key's heading has alpha as it was written, as the report's does.
@@ -44,6 +46,6 @@ The nine earlier questions are settled, and listed at the end.
 - **If there's no single cause,** the report says that either fix is enough alone, or that it takes both.
 - **The bell curve's width** is part of handling ties. The trial that fixes only the ties uses the variance of the shared ranks.
 - **The old key has four places,** as the generator prints it, even if that shows "not significant, p = 0.0500" at 0.05, or 0.0000.
-- **The generator's p-values and conclusions** are taken at its word, and it has no time limit. A third fault in it would be blamed on ties or the approximation.
+- **The generator's p-values, and the old key's conclusion,** are taken at its word, and it has no time limit. A third fault in it would be blamed on ties or the approximation.
 - **Some files that the generator reads are refused,** with their line: a quote in an unquoted cell (`6" pots`), a line that ends in a lone CR, a row of the wrong length and a no-break space between values.
 - **Samples have no size limit,** and there's no warning before a run that takes minutes or fills the memory.

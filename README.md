@@ -109,7 +109,7 @@ These hold for every run that finishes. The proofs start once a row's five cells
 - In an exercise that has ties, the cause follows from the two trials, as in the table of causes above.
 - "Exact count only" is the exact answer when ties are broken by input order.
 - "Shared ranks only" is what the generator's bell curve gave for the shared ranks' total, or 1 if all the values are equal. The mean and variance that the curve is given are only tested.
-- Both trials use that exercise's alternative and alpha.
+- Both trials use that exercise's alternative, and each is significant exactly when its p-value is at most alpha as it was written.
 
 **A worked key:**
 - The first table has one row for each distinct number, lowest first, with the right counts, places and rank. Without `--as-written`, the value that a row shows is only tested.
@@ -132,7 +132,7 @@ Nothing is proved about the Python, so each of its answers is checked, and the r
 - A p-value has to be a number from 0 to 1.
 - The rank total has to be the one that comes from breaking ties by input order, where the earlier of two equal values gets the lower rank. This check is proved to refuse every other total, and never the right one.
 
-Beyond that, its p-values and conclusions are taken at its word, so any other mistake in it would be blamed on ties or the approximation.
+Beyond that, its p-values and the old key's conclusion are taken at its word, so any other mistake in it would be blamed on ties or the approximation.
 
 ## What's only tested
 Besides the gaps named above:
@@ -144,4 +144,4 @@ Besides the gaps named above:
 - That `--as-written` always finds a spelling, picks a sample's most finely measured one, changes no text outside the value column, and is refused without `--worked`.
 - All wording and layout, which includes putting each number and conclusion in its line, the columns' widths, the old key's four places, the summary, the messages and the exit codes.
 
-Generated files, in many layouts and with many kinds of mistake, test the reading. Ditto marks are also tried in every choice of cells in two rows of eight columns. One script checks the whole report for 3,000 random exercises against a list of every group, and against the generator run by itself. In half of them each value has a spelling of its own, and alpha is often at or next to the p-value. Another writes the worked keys of 1,200 exercises from every split, and compares the whole output under each option. A third checks large samples against closed formulas. A fourth builds the program around a generator that raises an exception, exits, or gives something that isn't a p-value.
+Generated files, in many layouts and with many kinds of mistake, test the reading. Ditto marks are also tried in every choice of cells in two rows of eight columns. One script checks the whole report for 3,200 random exercises against a list of every group, and against the generator run by itself. In 1,500 of them each value has a spelling of its own, and alpha is often at or next to the p-value. In 200 more, it's often closer than a float can tell. Another writes the worked keys of 1,200 exercises from every split, and compares the whole output under each option. A third checks large samples against closed formulas. A fourth builds the program around a generator that raises an exception, exits, or gives something that isn't a p-value.

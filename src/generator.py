@@ -13,8 +13,7 @@ def answer(first: str, second: str, alternative: str, alpha: str) -> RawKey:
     return RawKey(key.total, RawEstimate(key.p, key.significant))
 
 
-def bell_curve(total: float, mean: float, variance: float, alternative: str, alpha: str) -> RawEstimate:
+def bell_curve(total: float, mean: float, variance: float, alternative: str) -> float:
     import answer_key
 
-    p = answer_key.bell_curve_p(total, mean, variance, alternative)
-    return RawEstimate(p, answer_key.is_significant(p, alpha))
+    return answer_key.bell_curve_p(total, mean, variance, alternative)

@@ -16,12 +16,19 @@ pub data RawKey { total: Int, estimate: RawEstimate }
 // The generator's p-value isn't a number from 0 to 1.
 pub data WrongPValue { given: F64 }
 
+pub fn checked_p_value(given: F64) -> Probability {
+  claim succeeds == (0 <= given <= 1)
+  claim if succeeds { identical(result, given) }
+
+  if not 0 <= given <= 1 { fail WrongPValue { given } }
+  given
+}
+
 pub fn RawEstimate.checked(self) -> Estimate {
   claim succeeds == (0 <= @p <= 1)
   claim if succeeds { result.is_copy_of(self) }
 
-  if not 0 <= @p <= 1 { fail WrongPValue { given: @p } }
-  Estimate { p: @p, is_significant: @is_significant }
+  Estimate { p: checked_p_value(@p), is_significant: @is_significant }
 }
 
 pub spec fn Estimate.is_copy_of(self, raw: RawEstimate) -> Bool {
@@ -35,7 +42,8 @@ pub port Generator {
   answer(first: Str, second: Str, alternative: Str, alpha: Str) readonly -> RawKey
     fails glue.LibraryError
 
-  // Uses the generator's bell curve on a total that was ranked elsewhere.
-  bell_curve(total: F64, mean: F64, variance: F64, alternative: Str, alpha: Str) readonly
-    -> RawEstimate fails glue.LibraryError
+  // The bell curve's p-value for a total that was ranked elsewhere. The generator isn't asked for a
+  // conclusion, since it would round alpha to a float.
+  bell_curve(total: F64, mean: F64, variance: F64, alternative: Str) readonly -> F64
+    fails glue.LibraryError
 }

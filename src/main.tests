@@ -494,14 +494,8 @@ BrokenGenerator is Generator {
     fail glue.LibraryError { message: "division by zero" }
   }
 
-  fn bell_curve(
-    self,
-    _total: F64,
-    _mean: F64,
-    _variance: F64,
-    _alternative: Str,
-    _alpha: Str,
-  ) -> RawEstimate fails glue.LibraryError {
+  fn bell_curve(self, _total: F64, _mean: F64, _variance: F64, _alternative: Str) -> F64
+      fails glue.LibraryError {
     panic("there's no key to explain")
   }
 }
@@ -514,7 +508,7 @@ test "a generator that fails is reported with its exercise" with Generator = Bro
 }
 
 // Gives these answers for the exercise whose alpha is 0.05, and the right key for "1,2,less,0.1".
-type ScriptedGenerator { key: RawKey, trial: RawEstimate? }
+type ScriptedGenerator { key: RawKey, trial: F64? }
 
 ScriptedGenerator is Generator {
   fn answer(self, _first: Str, _second: Str, _alternative: Str, alpha: Str) -> RawKey
@@ -523,14 +517,8 @@ ScriptedGenerator is Generator {
     RawKey { total: 1, estimate: RawEstimate { p: 0.1587, is_significant: false } }
   }
 
-  fn bell_curve(
-    self,
-    _total: F64,
-    _mean: F64,
-    _variance: F64,
-    _alternative: Str,
-    _alpha: Str,
-  ) -> RawEstimate fails glue.LibraryError {
+  fn bell_curve(self, _total: F64, _mean: F64, _variance: F64, _alternative: Str) -> F64
+      fails glue.LibraryError {
     @trial else fail glue.LibraryError { message: "math domain error" }
   }
 }
@@ -605,8 +593,7 @@ test "a key whose p-value isn't from 0 to 1 stops the report there" with scenari
 
 test "a trial whose p-value isn't from 0 to 1 stops the report there" with scenarios {
   (p, shown) = each_wrong_p_value()
-  trial = RawEstimate { p, is_significant: false }
-  with Generator = ScriptedGenerator { key: quiz_key, trial } {
+  with Generator = ScriptedGenerator { key: quiz_key, trial: p } {
     expect_stop_at_quiz("gave the p-value {shown}, which isn't from 0 to 1")
   }
 }

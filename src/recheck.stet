@@ -4,7 +4,7 @@ import tasks
 import ./exact
 import ./exercises { Exercise, Row }
 import ./fractions { Fraction }
-import ./generator { Estimate, Generator, Key }
+import ./generator { Generator, Key }
 import ./ranks { Ranking, are_all_tied, are_distinct, input_order_total }
 
 pub data Recheck { key: Key, answer: exact.Answer, change: Change? }
@@ -14,9 +14,13 @@ pub data Change { cause: Cause, trials: Trials? }
 
 // The exercise solved twice more, each time with just one of the generator's two faults fixed.
 pub data Trials {
-  ties_fixed: Estimate,               // shared ranks, and the bell curve
+  ties_fixed: CurveAnswer,            // shared ranks, and the bell curve
   approximation_fixed: exact.Answer,  // ranks in input order, and exact counting
 }
+
+// `p` is the shortest decimal that stands for the generator's float. The report rounds this same
+// number, so what it shows can't disagree with the conclusion.
+pub data CurveAnswer { p: Fraction, is_significant: Bool }
 
 // With `either`, each fix is enough alone. With `both`, neither is.
 pub type Cause = ties | approximation | either | both
@@ -105,10 +109,10 @@ pub fn Recheck.of_exercise(exercise: Exercise) -> Recheck {
   // - The formulas for their mean and variance are only tested.
   claim if succeeds and result.change is some(change) and change.trials is some(trials) {
     if are_all_tied(exercise.first + exercise.second) {
-      trials.ties_fixed.p == 1 and not trials.ties_fixed.is_significant
+      trials.ties_fixed.p == Fraction(1, 1) and not trials.ties_fixed.is_significant
     } else {
-      is_generators_estimate(
-        trials.ties_fixed,
+      is_generators_p_value(
+        trials.ties_fixed.p,
         Ranking.shared(exercise.first, exercise.second),
         exercise.row,
       )
@@ -116,11 +120,8 @@ pub fn Recheck.of_exercise(exercise: Exercise) -> Recheck {
   }
 
   // **It's significant exactly when its p-value is at most alpha as written.**
-  claim if succeeds
-      and result.change is some(change)
-      and change.trials is some(trials)
-      and Fraction.read(trials.ties_fixed.p.without_exponent()) is some(p) {
-    trials.ties_fixed.is_significant == not exercise.alpha.less(p)
+  claim if succeeds and result.change is some(change) and change.trials is some(trials) {
+    trials.ties_fixed.is_significant == not exercise.alpha.less(trials.ties_fixed.p)
   }
 
   key = old_key(exercise)
@@ -153,14 +154,13 @@ spec fn is_generators_key(key: Key, row: Row) -> Bool {
   }
 }
 
-spec fn is_generators_estimate(estimate: Estimate, ranking: Ranking, row: Row) -> Bool {
-  any Generator.bell_curve(total, mean, variance, alternative, alpha) returned given {
+spec fn is_generators_p_value(p: Fraction, ranking: Ranking, row: Row) -> Bool {
+  any Generator.bell_curve(total, mean, variance, alternative) returned given {
     identical(total, F64(ranking.first_total) / 2)
       and identical(mean, ranking.mean())
       and identical(variance, ranking.variance())
       and alternative == row.alternative
-      and alpha == row.alpha
-      and estimate.is_copy_of(given)
+      and p.is_written_as(given.without_exponent())
   }
 }
 
@@ -173,27 +173,24 @@ spec fn is_supported(cause: Cause, trials: Trials, key: Key) -> Bool {
 
 fn run_trials(exercise: Exercise, shared_ranks: Ranking) -> Trials {
   by_order = Ranking.in_input_order(exercise.first, exercise.second)
+  p = bell_curve_p(exercise, shared_ranks)
   Trials {
-    ties_fixed: bell_curve(exercise, shared_ranks),
+    ties_fixed: CurveAnswer { p, is_significant: not exercise.alpha.is_below(p) },
     approximation_fixed: exact.answer(by_order, exercise.alternative, exercise.alpha),
   }
 }
 
-fn bell_curve(exercise: Exercise, ranking: Ranking) -> Estimate {
+fn bell_curve_p(exercise: Exercise, ranking: Ranking) -> Fraction {
   // If all the values are equal there's no curve, since every group has the observed total.
-  if ranks.has_one_value(exercise.first + exercise.second) {
-    return Estimate { p: 1, is_significant: false }
-  }
+  if ranks.has_one_value(exercise.first + exercise.second) { return Fraction(1, 1) }
 
   total = F64(ranking.first_total) / 2
   mean = ranking.mean()
   variance = ranking.variance()
   row = exercise.row
-  given = tasks.isolated(() => {
-    Generator.bell_curve(total, mean, variance, row.alternative, row.alpha)
-  })
-
-  given.checked()
+  given = tasks.isolated(() => Generator.bell_curve(total, mean, variance, row.alternative))
+  digits = generator.checked_p_value(given).without_exponent()
+  Fraction.read(digits) else panic("a probability is a finite number")
 }
 
 fn old_key(exercise: Exercise) -> Key {

@@ -1,6 +1,6 @@
 import ./exact { Alternative }
-import ./generator { RawEstimate, RawKey }
-import ./helpers { Scores, exercise, written }
+import ./generator { Estimate, RawEstimate, RawKey }
+import ./helpers { Scores, exercise, number, written }
 
 test "the key comes from the real generator" {
   key = old_key(exercise("1 2 3", "4 5 6", :two_sided))
@@ -61,5 +61,8 @@ test "a key that finds a difference between equal values is blamed on ties" {
 
 test "with no ties, fixing them gives the old key" (alternative: Alternative) {
   untied = exercise("3 9 4", "1 8 2 7 5", alternative)
-  expect bell_curve(untied, Ranking.shared(untied.first, untied.second)) == old_key(untied).estimate
+  trial = run_trials(untied, Ranking.shared(untied.first, untied.second)).ties_fixed
+  key = old_key(untied).estimate
+  expect trial
+    == CurveAnswer { p: number(key.p.without_exponent()), is_significant: key.is_significant }
 }

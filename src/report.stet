@@ -6,9 +6,9 @@ import unicode
 import ./exact
 import ./exercises { Exercise }
 import ./fractions { Fraction, are_digits }
-import ./generator { Estimate, Key }
+import ./generator { Key }
 import ./ranks { Ranking }
-import ./recheck { Cause, Recheck }
+import ./recheck { Cause, CurveAnswer, Recheck }
 
 pub fn describe(exercise: Exercise, checked: Recheck) -> Text {
   // **The heading says how many values were ranked for each sample.**
@@ -61,9 +61,8 @@ fn key_line(key: Key) -> List<Text> {
   line("old key", 2 * key.total, key.estimate.p.to_fixed(4), key.estimate.is_significant)
 }
 
-fn curve_line(doubled_total: Int, estimate: Estimate, alpha: Fraction) -> List<Text> {
-  p = Fraction.read(estimate.p.without_exponent()) else panic("a probability is a finite number")
-  line("shared ranks only", doubled_total, decimal_text(p, alpha), estimate.is_significant)
+fn curve_line(doubled_total: Int, answer: CurveAnswer, alpha: Fraction) -> List<Text> {
+  line("shared ranks only", doubled_total, decimal_text(answer.p, alpha), answer.is_significant)
 }
 
 fn exact_line(label: Str, answer: exact.Answer, alpha: Fraction) -> List<Text> {

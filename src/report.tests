@@ -1,4 +1,5 @@
-import ./helpers { number }
+import ./generator { Generator, Probability, RawEstimate, RawKey }
+import ./helpers { exercise, number }
 
 test "a p-value is shown to four places" {
   expect decimal_text(Fraction(1, 20), number("0.05")) == "0.0500"
@@ -18,16 +19,26 @@ test "rounding up may carry into the whole number" {
   expect decimal_text(Fraction(99_999, 100_000), number("0.99999")) == "0.99999"
 }
 
+// The conclusion and p-value of "shared ranks only", if the bell curve gives `p`. Alpha has to be
+// below 5/6, so that the old key here is wrong.
+fn trial_shown(p: Probability, alpha: Str) -> Text {
+  estimate = RawEstimate { p: 0, is_significant: true }
+  Generator.answer.answer_next(RawKey { total: 4, estimate })
+  Generator.bell_curve.answer_next(p)
+  tied = exercise("1 2", "2 1", :less, alpha)
+  trial = describe(tied, Recheck.of_exercise(tied)).lines()[2]
+  trial.trim_prefix("  shared ranks only  rank total 5").words().list().join(" ")
+}
+
 test "a trial's p-value may be any float from 0 to 1" {
   (p, shown) = each(
-    (0.0, "0.0000"),
-    (-0.0, "0.0000"),
-    (0.05, "0.0500"),
-    (1.0, "1.0000"),
-    (F64.from_bits(1), "0.{"0".repeat(322)}1"),
+    (0.0, "significant p = 0.0000"),
+    (-0.0, "significant p = 0.0000"),
+    (0.05, "significant p = 0.0500"),
+    (1.0, "not significant p = 1.0000"),
+    (F64.from_bits(1), "significant p = 0.{"0".repeat(322)}1"),
   )
-  expect curve_line(2, Estimate { p, is_significant: false }, number("0.05")).last()
-    == "p = {shown}"
+  expect trial_shown(p, "0.05") == shown
 }
 
 type GroupCount = Int where 1 <= it <= 1_000_000_000
