@@ -61,7 +61,27 @@ fn key_line(key: Key) -> List<Text> {
   line("old key", 2 * key.total, key.estimate.p.to_fixed(4), key.estimate.is_significant)
 }
 
+spec fn is_judged_by(answer: CurveAnswer, alpha: Fraction) -> Bool {
+  is_probability(answer.p)
+    and alpha.numerator.value() > 0
+    and answer.is_significant == not alpha.less(answer.p)
+}
+
 fn curve_line(doubled_total: Int, answer: CurveAnswer, alpha: Fraction) -> List<Text> {
+  spec is_tiny = answer.p.numerator.value() * pow10(12) < answer.p.denominator.value()
+  claim result.size == 4 and result[2] == conclusion(answer.is_significant)
+
+  // **A bound is shown exactly when the p-value is significant and below it.**
+  claim (result[3] == "p < 1e-12") == (answer.is_significant and is_tiny)
+
+  // **Any other p-value is shown as a decimal that isn't 0, and agrees with the conclusion.**
+  claim if is_judged_by(answer, alpha) and result[3] != "p < 1e-12" {
+    result[3] == "p = {decimal_text(answer.p, alpha)}"
+      and printed(decimal_text(answer.p, alpha)) is some(shown)
+      and shown.units != 0
+      and answer.is_significant == not shown.is_above(alpha)
+  }
+
   line("shared ranks only", doubled_total, decimal_text(answer.p, alpha), answer.is_significant)
 }
 
@@ -102,10 +122,13 @@ spec fn Printed.is_nearest(self, p: Fraction) -> Bool {
   -p.denominator.value() < 2 * error <= p.denominator.value()
 }
 
+spec fn Printed.is_above(self, alpha: Fraction) -> Bool {
+  alpha.numerator.value() * pow10(@places) < @units * alpha.denominator.value()
+}
+
 // It's 0 only if p is, and a reader who compares it with alpha reaches the same conclusion.
 spec fn Printed.is_faithful(self, p: Fraction, alpha: Fraction) -> Bool {
-  is_above_alpha = alpha.numerator.value() * pow10(@places) < @units * alpha.denominator.value()
-  (@units == 0) == (p.numerator.value() == 0) and is_above_alpha == alpha.less(p)
+  (@units == 0) == (p.numerator.value() == 0) and @is_above(alpha) == alpha.less(p)
 }
 
 spec fn would_mislead(p: Fraction, alpha: Fraction, places: Int) -> Bool {

@@ -41,6 +41,37 @@ test "a trial's p-value may be any float from 0 to 1" {
   expect trial_shown(p, "0.05") == shown
 }
 
+// These give p-values of every size, from 0.99 down to those that a float takes for 0.
+type Digits = Int where 0 <= it <= 99
+type Zeros = Int where 0 <= it <= 330
+
+test "a trial never shows 0, or a p-value that its conclusion disagrees with" (
+  digits: Digits,
+  zeros: Zeros,
+  other_zeros: Zeros,
+) {
+  p = "0.{"0".repeat(zeros)}{digits}".to_float() else panic("not a number")
+  written = p.without_exponent()
+  alpha = each(
+    "0.05",
+    "1e-12",
+    "1e-999",
+    "5e-{other_zeros + 1}",
+    written,
+    "{written}00000000000000000001",
+  )
+  if not (number("0").is_below(number(alpha)) and number(alpha).is_below(Fraction(5, 6))) { return }
+
+  is_significant = not number(alpha).is_below(number(written))
+  line = trial_shown(p, alpha)
+  if is_significant and p < 1e-12 {
+    expect line == "significant p < 1e-12"
+  } else {
+    shown = number(line.trim_prefix("{conclusion(is_significant)} p = "))
+    expect number("0").is_below(shown) and number(alpha).is_below(shown) != is_significant
+  }
+}
+
 type GroupCount = Int where 1 <= it <= 1_000_000_000
 type AlphaPlaces = Int where 1 <= it <= 9
 type Nudge = Int where -1 <= it <= 1
