@@ -23,7 +23,7 @@ The nine earlier questions are settled, and listed at the end.
 11. `--as-written` changes nothing in a key but the value column and its width.
 12. In a file whose only stray quotes are ditto marks, no exercise vanishes or takes another's numbers. The file is refused instead.
 13. The sizes in a report's heading are the numbers of values that were ranked for that exercise's two samples.
-14. "Shared ranks only" is significant exactly when its p-value is at most alpha as written, and its conclusion never disagrees with the p-value that it shows.
+14. "Shared ranks only" is significant exactly when its p-value is at most alpha as written. It never shows 0, and its conclusion never disagrees with the p-value that it shows.
 
 ## Other rules
 - Values are compared as exact decimals, so 2, 2.0 and 20e-1 tie. An exponent may be from -999 to 999.
@@ -31,8 +31,8 @@ The nine earlier questions are settled, and listed at the end.
 - The first mistake in the file is reported with its line, and then no exercise is solved.
 - The message about ditto marks gives the line where their row starts, and a lone CR in a quoted cell counts as a line break. If the marks leave the row as invalid CSV, as an odd number of them does, that fault is reported instead.
 - Columns may come in any order. Other columns, blank rows and spaces around a cell are ignored. The header is the first row that isn't blank, and names each of the five columns once. Every later row that isn't blank has as many cells as it does.
-- An exact p-value's fraction isn't reduced. A p-value's decimal is the nearest one, with a half rounded up. It has four places, or the fewest more that don't show 0 or cross alpha. Only the old key's always has four, as the generator prints it.
-- The p-value of "shared ranks only" is the shortest decimal that stands for the generator's float, as Python prints it.
+- An exact p-value's fraction isn't reduced. A p-value's decimal is the nearest one, with a half rounded up. It has four places, or the fewest more that don't show 0 or cross alpha. Only the old key's always has four, as the generator prints it. "Shared ranks only" has `p < 1e-12` in its place, if it's significant and below that.
+- The p-value of "shared ranks only" is the shortest decimal that stands for the generator's float, as Python prints it. One that's too small for a float counts as 0, so it's significant at any alpha, and is shown as `p < 1e-12`.
 - If every value in an exercise is equal, the "shared ranks only" trial has no bell curve, and its p-value is 1.
 - If the generator fails or crashes, or gives a p-value that isn't a number from 0 to 1, or a rank total that input order doesn't, the output stops before that exercise. There's no summary, and the message names the exercise. `--worked` alone never asks the generator.
 - Without `--as-written`, a worked key writes each value as an exact plain decimal, however long, so 1e999 has 1,000 digits. Any key's heading has alpha as it was written, as the report's does.

@@ -24,7 +24,7 @@ With no file, it reads standard input. Each exercise is a row of CSV:
     Changed: 1 of 1 exercise
       Quiz scores
 
-The sizes are the numbers of values in the two samples, and the rank total is the first sample's. Of the 462 ways to choose 5 of the 11 ranks, 50 have a total of 22 or less. The old key's p-value has four places, as the generator prints it, so it can look like 0 or seem to be on the wrong side of alpha. The other lines get more places when they need them.
+The sizes are the numbers of values in the two samples, and the rank total is the first sample's. Of the 462 ways to choose 5 of the 11 ranks, 50 have a total of 22 or less. The old key's p-value has four places, as the generator prints it, so it can look like 0 or seem to be on the wrong side of alpha. The other lines get more places when they need them. If "shared ranks only" is significant and its p-value is below 1e-12, it ends with `p < 1e-12` instead.
 
 The two middle lines are trials, which each fix one of the generator's faults. They appear when a changed exercise has ties, and they decide the cause:
 
@@ -127,6 +127,10 @@ These hold for every run that finishes. The proofs start once a row's five cells
 - The decimal is the nearest one with that many places.
 - It shows 0 only if the fraction is 0, and it's above alpha exactly when the fraction is. It has the fewest places, from four up, that allow this.
 
+**The line "shared ranks only":**
+- It has `p < 1e-12` exactly when it's significant and its p-value is below that.
+- Otherwise its p-value is rounded by the same rule, and is never shown as 0. The line says "significant" exactly when that decimal is at most alpha. This assumes that a float from 0 to 1 prints as a decimal from 0 to 1, which is only tested.
+
 ## What's checked on every call
 Nothing is proved about the Python, so each of its answers is checked, and the run stops at one that fails:
 - A p-value has to be a number from 0 to 1.
@@ -139,9 +143,9 @@ Besides the gaps named above:
 - Cutting the file into rows and cells, refusing ditto marks, finding the columns, and a mistake's line.
 - That every exercise gets its report or key, and which ones `--changed` leaves out.
 - src/generator.py, which passes the calls on to the generator.
-- That rounding always finds enough places, and is given that exercise's alpha. That "shared ranks only" is rounded by the same rule.
+- That rounding always finds enough places, and that an exact p-value or a true size is rounded by that exercise's alpha.
 - Which rows of a worked key are merged, its average total and its sum of ranks.
 - That `--as-written` always finds a spelling, picks a sample's most finely measured one, changes no text outside the value column, and is refused without `--worked`.
-- All wording and layout, which includes putting each number and conclusion in its line, the columns' widths, the old key's four places, the summary, the messages and the exit codes.
+- All other wording and layout, which includes putting each number and conclusion in its line, the columns' widths, the old key's four places, the summary, the messages and the exit codes.
 
 Generated files, in many layouts and with many kinds of mistake, test the reading. Ditto marks are also tried in every choice of cells in two rows of eight columns. One script checks the whole report for 3,200 random exercises against a list of every group, and against the generator run by itself. In 1,500 of them each value has a spelling of its own, and alpha is often at or next to the p-value. In 200 more, it's often closer than a float can tell. Another writes the worked keys of 1,200 exercises from every split, and compares the whole output under each option. A third checks large samples against closed formulas. A fourth builds the program around a generator that raises an exception, exits, or gives something that isn't a p-value.

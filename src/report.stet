@@ -18,6 +18,14 @@ pub fn describe(exercise: Exercise, checked: Recheck) -> Text {
     "{name} (sizes {ranked.first_size} and {ranked.ranks.size - ranked.first_size}, "
   )
 
+  // "Shared ranks only" shows this recheck's trial, by this exercise's alpha.
+  claim before curve_line(_, answer, alpha) {
+    checked.change is some(change)
+      and change.trials is some(trials)
+      and answer == trials.ties_fixed
+      and alpha == exercise.alpha
+  }
+
   verdict = if checked.change is some(change) {
     "CHANGED by {blame(change.cause)}"
   } else {
@@ -58,7 +66,7 @@ pub fn summary(changed_names: [Text], exercise_count: Int) -> Text {
 
 // The key has four places, as the generator prints it.
 fn key_line(key: Key) -> List<Text> {
-  line("old key", 2 * key.total, key.estimate.p.to_fixed(4), key.estimate.is_significant)
+  line("old key", 2 * key.total, "p = {key.estimate.p.to_fixed(4)}", key.estimate.is_significant)
 }
 
 spec fn is_judged_by(answer: CurveAnswer, alpha: Fraction) -> Bool {
@@ -82,11 +90,14 @@ fn curve_line(doubled_total: Int, answer: CurveAnswer, alpha: Fraction) -> List<
       and answer.is_significant == not shown.is_above(alpha)
   }
 
-  line("shared ranks only", doubled_total, decimal_text(answer.p, alpha), answer.is_significant)
+  // The generator's floats give 0 for a p-value that's small enough.
+  is_bounded = answer.is_significant and answer.p.is_below(Fraction(1, 1_000_000_000_000))
+  p: Text = if is_bounded { "p < 1e-12" } else { "p = {decimal_text(answer.p, alpha)}" }
+  line("shared ranks only", doubled_total, p, answer.is_significant)
 }
 
 fn exact_line(label: Str, answer: exact.Answer, alpha: Fraction) -> List<Text> {
-  line(label, answer.doubled_total, exact_text(answer.p, alpha), answer.is_significant)
+  line(label, answer.doubled_total, "p = {exact_text(answer.p, alpha)}", answer.is_significant)
 }
 
 pub fn exact_text(p: Fraction, alpha: Fraction) -> Text {
@@ -94,7 +105,7 @@ pub fn exact_text(p: Fraction, alpha: Fraction) -> Text {
 }
 
 fn line(label: Str, doubled_total: Int, p: Str, is_significant: Bool) -> List<Text> {
-  ["  {label}", "rank total {halved(doubled_total)}", conclusion(is_significant), "p = {p}"]
+  ["  {label}", "rank total {halved(doubled_total)}", conclusion(is_significant), p]
 }
 
 pub fn conclusion(is_significant: Bool) -> Str {

@@ -32,13 +32,19 @@ fn trial_shown(p: Probability, alpha: Str) -> Text {
 
 test "a trial's p-value may be any float from 0 to 1" {
   (p, shown) = each(
-    (0.0, "significant p = 0.0000"),
-    (-0.0, "significant p = 0.0000"),
+    (0.0, "significant p < 1e-12"),
+    (-0.0, "significant p < 1e-12"),
     (0.05, "significant p = 0.0500"),
     (1.0, "not significant p = 1.0000"),
-    (F64.from_bits(1), "significant p = 0.{"0".repeat(322)}1"),
+    (F64.from_bits(1), "significant p < 1e-12"),
+    (9.999999999999998e-13, "significant p < 1e-12"),
+    (1e-12, "significant p = 0.000000000001"),
   )
   expect trial_shown(p, "0.05") == shown
+}
+
+test "a trial's tiny p-value is written out if it isn't significant" {
+  expect trial_shown(F64.from_bits(1), "1e-999") == "not significant p = 0.{"0".repeat(322)}1"
 }
 
 // These give p-values of every size, from 0.99 down to those that a float takes for 0.
