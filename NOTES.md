@@ -1,13 +1,12 @@
 # Notes
 
 ## Open questions about the spec
-- **Which value does `--as-written` show if one sample has the same number in several spellings,** such as `13 13.0`? The ticket doesn't say. Showing the first one typed would let reordering change a key, against rule 2. So it shows the most finely measured, which is the one with the most decimal places once its exponent is applied: `13.0` over `13`, and `1000` over `1E3`. Of those that are equally fine, it shows the first in ASCII order: `+13` over `13`. The second sample's spellings count only if the first doesn't have the number.
 - **Should ditto marks be refused when no one cell has both a comma and a line break?** The ticket says that other quoted cells are read as before, but also that ditto marks never hide an exercise, and a few files can't have both. Under a header of eight columns, these two lines are one valid row, so C would vanish. Rule 12 wins. A row is also refused if one cell is blank but for a line break, and the cells that begin and end with a comma hold enough commas for another row.
 
       B,1 2 3,4 5 6,less,0.05,",","
       ",",7 8 9,less,0.05,Rice,40,"
 
-The nine earlier questions are settled, and listed at the end.
+The ten earlier questions are settled, and listed at the end.
 
 ## Rules that must always hold
 1. The counts over all rank totals add up exactly to the number of ways to choose the group, and each is the true count for its total.
@@ -49,3 +48,4 @@ The nine earlier questions are settled, and listed at the end.
 - **The generator's p-values, and the old key's conclusion,** are taken at its word, and it has no time limit. A third fault in it would be blamed on ties or the approximation.
 - **Some files that the generator reads are refused,** with their line: a quote in an unquoted cell (`6" pots`), a line that ends in a lone CR, a row of the wrong length and a no-break space between values.
 - **Samples have no size limit,** and there's no warning before a run that takes minutes or fills the memory.
+- **If one sample has the same number in several spellings,** `--as-written` shows the one with the most decimal places once its exponent is applied: `13.0` over `13`, and `1000` over `1E3`. Of those that are equally fine, it shows the first in ASCII order: `+13` over `13`. The second sample's spellings count only if the first doesn't have the number.
