@@ -1,7 +1,7 @@
 # Notes
 
 ## Open questions about the spec
-- **Should ditto marks be refused when no one cell has both a comma and a line break?** The ticket says that other quoted cells are read as before, but also that ditto marks never hide an exercise, and a few files can't have both. Under a header of eight columns, these two lines are one valid row, so C would vanish. Rule 12 wins. A row is also refused if one cell is blank but for a line break, and the cells that begin and end with a comma hold enough commas for another row.
+- **Should ditto marks be refused when no one cell has both a comma and a line break?** The ticket says that other quoted cells are read as before, but also that ditto marks never hide an exercise, and a few files can't have both. Under a header of eight columns, these two lines are one valid row, so the second exercise would vanish. Rule 12 wins. A row is also refused if one cell is blank but for a line break, and the cells that begin and end with a comma hold enough commas for another row.
 
       B,1 2 3,4 5 6,less,0.05,",","
       ",",7 8 9,less,0.05,Rice,40,"
@@ -28,7 +28,7 @@ The ten earlier questions are settled, and listed at the end.
 - Values are compared as exact decimals, so 2, 2.0 and 20e-1 tie. An exponent may be from -999 to 999.
 - An exercise needs a name, at least one value in each sample, and an alpha above 0 and below 1. Names may repeat.
 - The first mistake in the file is reported with its line, and then no exercise is solved.
-- The message about ditto marks gives the line where their row starts, and a lone CR in a quoted cell counts as a line break. If the marks leave the row as invalid CSV, as an odd number of them does, that fault is reported instead.
+- The message about ditto marks gives the line where their row starts, and a lone CR in a quoted cell counts as a line break. If the marks leave the row as invalid CSV, as an odd number of them or a space after the closing one does, that fault is reported instead.
 - Columns may come in any order. Other columns, blank rows and spaces around a cell are ignored. The header is the first row that isn't blank, and names each of the five columns once. Every later row that isn't blank has as many cells as it does.
 - An exact p-value's fraction isn't reduced. A p-value's decimal is the nearest one, with a half rounded up. It has four places, or the fewest more that don't show 0 or cross alpha. Only the old key's always has four, as the generator prints it. "Shared ranks only" has `p < 1e-12` in its place, if it's significant and below that.
 - The p-value of "shared ranks only" is the shortest decimal that stands for the generator's float, as Python prints it. One that's too small for a float counts as 0, so it's significant at any alpha, and is shown as `p < 1e-12`.
