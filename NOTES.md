@@ -1,13 +1,5 @@
 # Notes
 
-## Open questions about the spec
-- **Should ditto marks be refused when no one cell has both a comma and a line break?** The ticket says that other quoted cells are read as before, but also that ditto marks never hide an exercise, and a few files can't have both. Under a header of eight columns, these two lines are one valid row, so the second exercise would vanish. Rule 12 wins. A row is also refused if one cell is blank but for a line break, and the cells that begin and end with a comma hold enough commas for another row.
-
-      B,1 2 3,4 5 6,less,0.05,",","
-      ",",7 8 9,less,0.05,Rice,40,"
-
-The ten earlier questions are settled, and listed at the end.
-
 ## Rules that must always hold
 1. The counts over all rank totals add up exactly to the number of ways to choose the group, and each is the true count for its total.
 2. Reordering a sample never changes the new answer or a worked key, even with `--as-written`.
@@ -20,7 +12,7 @@ The ten earlier questions are settled, and listed at the end.
 9. Merged or not, a worked key's groups column adds up to the number of groups, and its counted rows, with the observed one, add up to the p-value's numerator.
 10. With `--as-written`, each value in the first table is, character for character, one that was typed in that exercise, and is the number that its row counts and ranks.
 11. `--as-written` changes nothing in a key but the value column and its width.
-12. In a file whose only stray quotes are ditto marks, no exercise vanishes or takes another's numbers. The file is refused instead.
+12. In a file whose only stray quotes are ditto marks, no exercise vanishes or takes another's numbers. The file is refused instead, even if the marks join two whole rows into one valid row.
 13. The sizes in a report's heading are the numbers of values that were ranked for that exercise's two samples.
 14. "Shared ranks only" is significant exactly when its p-value is at most alpha as written. It never shows 0, and its conclusion never disagrees with the p-value that it shows.
 
