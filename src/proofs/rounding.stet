@@ -1,5 +1,5 @@
 // Lemmas about printing decimals.
-part of report
+part of rounding
 
 proof fn misleads(shown: Printed, p: Fraction, alpha: Fraction) {
   claim if shown.is_nearest(p) and not shown.is_faithful(p, alpha) {
