@@ -1,4 +1,4 @@
-// Words the results for the teacher.
+// Words the report, which sets each exercise's old key beside its new answer.
 import printf
 import unicode
 import ./exact
@@ -8,6 +8,7 @@ import ./generator { Key }
 import ./ranks { Ranking }
 import ./recheck { Cause, CurveAnswer, Recheck }
 import ./rounding { decimal_text, is_probability, printed }
+import ./wording { conclusion, exact_text, halved }
 
 pub fn describe(exercise: Exercise, checked: Recheck) -> Text {
   // **The heading says how many values were ranked for each sample.**
@@ -39,14 +40,9 @@ pub fn describe(exercise: Exercise, checked: Recheck) -> Text {
   }
 
   lines.push(exact_line("new answer", checked.answer, exercise.alpha))
-  sizes = "sizes {exercise.first.size} and {exercise.second.size}, "
-  "{heading(exercise, sizes)}: {verdict}\n{unicode.format_table(lines, [])}"
-}
-
-// `lead` goes first in the parentheses. A worked key's heading has none.
-pub fn heading(exercise: Exercise, lead: Str = "") -> Text {
-  name = printf.replace_control_chars(exercise.row.name)
-  "{name} ({lead}{exercise.alternative.word}, alpha {exercise.row.alpha})"
+  sizes = "sizes {exercise.first.size} and {exercise.second.size}"
+  heading = "{wording.name(exercise)} ({sizes}, {wording.question(exercise)})"
+  "{heading}: {verdict}\n{unicode.format_table(lines, [])}"
 }
 
 table blame(cause: Cause) -> Str {
@@ -99,18 +95,6 @@ fn exact_line(label: Str, answer: exact.Answer, alpha: Fraction) -> List<Text> {
   line(label, answer.doubled_total, "p = {exact_text(answer.p, alpha)}", answer.is_significant)
 }
 
-pub fn exact_text(p: Fraction, alpha: Fraction) -> Text {
-  "{p.numerator}/{p.denominator} = {decimal_text(p, alpha)}"
-}
-
 fn line(label: Str, doubled_total: Int, p: Str, is_significant: Bool) -> List<Text> {
   ["  {label}", "rank total {halved(doubled_total)}", conclusion(is_significant), p]
-}
-
-pub fn conclusion(is_significant: Bool) -> Str {
-  if is_significant { "significant" } else { "not significant" }
-}
-
-pub fn halved(doubled: Int) -> Text {
-  if doubled % 2 == 0 { "{doubled / 2}" } else { "{doubled / 2}.5" }
 }

@@ -3,10 +3,10 @@ import unicode
 import ./exercises { Exercise }
 import ./fractions { Fraction }
 import ./ranks { Ranking }
-import ./report { exact_text, halved }
 import ./spellings
 import ./ties { Tie }
 import ./worked { Region, TotalRow, WorkedKey }
+import ./wording { conclusion, exact_text, halved }
 
 // How the first table shows its values.
 pub type ValueStyle = plain | as_written
@@ -24,7 +24,8 @@ pub fn describe(exercise: Exercise, style: ValueStyle) -> Text {
   values = list_values(exercise, style)
   ranking = Ranking.shared(exercise.first, exercise.second)
   key = WorkedKey(ranking, exercise.alternative, exercise.alpha)
-  "{report.heading(exercise)}\n{working(values, ranking, key, exercise.alpha)}"
+  heading = "{wording.name(exercise)} ({wording.question(exercise)})"
+  "{heading}\n{working(values, ranking, key, exercise.alpha)}"
 }
 
 fn list_values(exercise: Exercise, style: ValueStyle) -> List<Tie> {
@@ -41,7 +42,7 @@ fn working(values: [Tie], ranking: Ranking, key: WorkedKey, alpha: Fraction) -> 
     + "  Groups: {answer.p.denominator}, with average total {halved(ranking.doubled_mean())}\n"
     + total_table(key.rows)
     + region_lines(key.region, alpha)
-    + "  Answer: {report.conclusion(answer.is_significant)}, p = {exact_text(answer.p, alpha)}\n"
+    + "  Answer: {conclusion(answer.is_significant)}, p = {exact_text(answer.p, alpha)}\n"
 }
 
 fn value_table(values: [Tie]) -> Text {
