@@ -32,7 +32,7 @@ pub fn describe(exercise: Exercise, checked: Recheck) -> Text {
     "the conclusion stands"
   }
 
-  var lines = List<List<Text>>()
+  var lines = List<Line>()
   lines.push(key_line(checked.key))
   if checked.change is some(change) and change.trials is some(trials) {
     lines.push(curve_line(checked.answer.doubled_total, trials.ties_fixed, exercise.alpha))
@@ -42,7 +42,7 @@ pub fn describe(exercise: Exercise, checked: Recheck) -> Text {
   lines.push(exact_line("new answer", checked.answer, exercise.alpha))
   sizes = "sizes {exercise.first.size} and {exercise.second.size}"
   heading = "{wording.name(exercise)} ({sizes}, {wording.question(exercise)})"
-  "{heading}: {verdict}\n{unicode.format_table(lines, [])}"
+  "{heading}: {verdict}\n{unicode.format_table(lines.map(line => line.cells()), [])}"
 }
 
 table blame(cause: Cause) -> Str {
@@ -59,9 +59,26 @@ pub fn summary(changed_names: [Text], exercise_count: Int) -> Text {
   text
 }
 
+// One answer to an exercise, under its heading.
+data Line { label: Text, doubled_total: Int, conclusion: Text, p_value: Text }
+
+fn Line.cells(self) -> List<Text> {
+  // What's proved of a line's conclusion and p-value holds of its cells too.
+  claim result is [_label, _total, shown_conclusion, shown_p_value]
+    and shown_conclusion == @conclusion
+    and shown_p_value == @p_value
+
+  ["  {@label}", "rank total {halved(@doubled_total)}", @conclusion, @p_value]
+}
+
 // The key has four places, as the generator prints it.
-fn key_line(key: Key) -> List<Text> {
-  line("old key", 2 * key.total, "p = {key.estimate.p.to_fixed(4)}", key.estimate.is_significant)
+fn key_line(key: Key) -> Line {
+  Line {
+    label: "old key",
+    doubled_total: 2 * key.total,
+    conclusion: conclusion(key.estimate.is_significant),
+    p_value: "p = {key.estimate.p.to_fixed(4)}",
+  }
 }
 
 spec fn is_judged_by(answer: CurveAnswer, alpha: Fraction) -> Bool {
@@ -70,16 +87,16 @@ spec fn is_judged_by(answer: CurveAnswer, alpha: Fraction) -> Bool {
     and answer.is_significant == not alpha.less(answer.p)
 }
 
-fn curve_line(doubled_total: Int, answer: CurveAnswer, alpha: Fraction) -> List<Text> {
+fn curve_line(doubled_total: Int, answer: CurveAnswer, alpha: Fraction) -> Line {
   spec is_tiny = answer.p.numerator.value() * pow10(12) < answer.p.denominator.value()
-  claim result.size == 4 and result[2] == conclusion(answer.is_significant)
+  claim result.conclusion == conclusion(answer.is_significant)
 
   // **A bound is shown exactly when the p-value is significant and below it.**
-  claim (result[3] == "p < 1e-12") == (answer.is_significant and is_tiny)
+  claim (result.p_value == "p < 1e-12") == (answer.is_significant and is_tiny)
 
   // **Any other p-value is shown as a decimal that isn't 0, and agrees with the conclusion.**
-  claim if is_judged_by(answer, alpha) and result[3] != "p < 1e-12" {
-    result[3] == "p = {decimal_text(answer.p, alpha)}"
+  claim if is_judged_by(answer, alpha) and result.p_value != "p < 1e-12" {
+    result.p_value == "p = {decimal_text(answer.p, alpha)}"
       and printed(decimal_text(answer.p, alpha)) is some(shown)
       and shown.units != 0
       and answer.is_significant == not shown.is_above(alpha)
@@ -87,14 +104,19 @@ fn curve_line(doubled_total: Int, answer: CurveAnswer, alpha: Fraction) -> List<
 
   // The generator's floats give 0 for a p-value that's small enough.
   is_bounded = answer.is_significant and answer.p.is_below(Fraction(1, 1_000_000_000_000))
-  p: Text = if is_bounded { "p < 1e-12" } else { "p = {decimal_text(answer.p, alpha)}" }
-  line("shared ranks only", doubled_total, p, answer.is_significant)
+  Line {
+    label: "shared ranks only",
+    doubled_total,
+    conclusion: conclusion(answer.is_significant),
+    p_value: if is_bounded { "p < 1e-12" } else { "p = {decimal_text(answer.p, alpha)}" },
+  }
 }
 
-fn exact_line(label: Str, answer: exact.Answer, alpha: Fraction) -> List<Text> {
-  line(label, answer.doubled_total, "p = {exact_text(answer.p, alpha)}", answer.is_significant)
-}
-
-fn line(label: Str, doubled_total: Int, p: Str, is_significant: Bool) -> List<Text> {
-  ["  {label}", "rank total {halved(doubled_total)}", conclusion(is_significant), p]
+fn exact_line(label: Str, answer: exact.Answer, alpha: Fraction) -> Line {
+  Line {
+    label,
+    doubled_total: answer.doubled_total,
+    conclusion: conclusion(answer.is_significant),
+    p_value: "p = {exact_text(answer.p, alpha)}",
+  }
 }
