@@ -1,5 +1,4 @@
-// Reads the teacher's exercises from the same CSV file that her generator reads.
-import csv
+// What an exercise is, and how one is made from its five cells.
 import json
 import ./exact { Alternative }
 import ./fractions { Fraction, is_decimal }
@@ -28,114 +27,14 @@ pub spec fn are_written_as(values: [Fraction], words: [List<u8>]) -> Bool {
   values.size == words.size and every at, value in values { value.is_written_as(words[at]) }
 }
 
-pub data Mistake { message: Text }
-
-fn mistake_on(line: Int, problem: Str) -> Mistake { Mistake { message: "line {line}: {problem}" } }
-
-// Returns every exercise, or fails with the first mistake in the file.
-pub fn read(bytes: [u8]) -> List<Exercise> fails Mistake {
-  var header: Header? = none, exercises = List<Exercise>()
-  each_filled_row(bytes, (cells, line) => {
-    if header is some(columns) {
-      exercises.push(read_exercise(columns.row_of(cells, line), line))
-    } else {
-      header = Header.read(cells, line)
-    }
-  })
-
-  if header is none { fail missing_column("name") }
-  exercises
-}
-
-// Passes on each row's cells and its first line, unless the row is blank.
-fn each_filled_row(bytes: [u8], handle: fn([Text], Int) fails Mistake) {
-  var reader = csv.line_reader(',')
-  reader.max_row_bytes = bytes.size + 1  // A row may be of any length.
-  for line in bytes.split_inclusive('\n') {
-    match reader.add_line(line) {
-      :row if has_ditto_marks(reader.row) => {
-        fail mistake_on(reader.line, "a lone quote may be a ditto mark, so write the cell out")
-      }
-      // A spreadsheet saves a blank row as commas.
-      :row => if not reader.row.all(cell => cell.is_blank()) { handle(reader.row, reader.line) }
-      :need_input => {}
-      :invalid(kind) => fail mistake_on(reader.error_line(), "{kind.message()}")
-    }
-  }
-
-  if reader.end() is :invalid(kind) { fail mistake_on(reader.error_line(), "{kind.message()}") }
-}
-
-// CSV reads two ditto marks as the quotes around one cell, which joins their rows. That cell begins
-// with whatever ended the first mark's own cell.
-fn has_ditto_marks(cells: [Text]) -> Bool {
-  cells.any(cell => starts_with_separator(cell) and cell.has(',') and has_line_break(cell))
-    or is_joined_end_to_start(cells)
-}
-
-// If one line ends with a ditto mark and the next begins with one, their cell has no comma. The
-// joined row is then too long, unless more marks pair up within a line and swallow a row's commas.
-fn is_joined_end_to_start(cells: [Text]) -> Bool {
-  pairs = cells.filter(cell => cell.trim().starts_with(",") and cell.trim().ends_with(","))
-  cells.any(cell => cell.is_blank() and has_line_break(cell))
-    and not pairs.is_empty()
-    and pairs.sum(cell => cell.count(",")) >= cells.size - 1
-}
-
-const spaces = ascii_set(" \t")
-
-fn starts_with_separator(cell: Str) -> Bool {
-  cell.trim_start_chars(spaces).get(0) is some(',' | '\n' | '\r')
-}
-
-fn has_line_break(cell: Str) -> Bool { cell.has('\n') or cell.has('\r') }
-
-// Where each of a Row's cells is, among `width` columns.
-data Header { width: Int, name: Int, first: Int, second: Int, alternative: Int, alpha: Int }
-
-fn Header.read(headings: [Text], line: Int) -> Header {
-  Header {
-    width: headings.size,
-    name: find_column("name", headings, line),
-    first: find_column("first", headings, line),
-    second: find_column("second", headings, line),
-    alternative: find_column("alternative", headings, line),
-    alpha: find_column("alpha", headings, line),
-  }
-}
-
-fn find_column(column: Str, headings: [Text], line: Int) -> Int {
-  if headings.count(heading => heading.trim() == column) > 1 {
-    fail mistake_on(line, "two columns are named {column}")
-  }
-
-  headings.find_where(heading => heading.trim() == column) else fail missing_column(column)
-}
-
-fn missing_column(column: Str) -> Mistake {
-  Mistake { message: "there's no column named {column}" }
-}
-
-fn Header.row_of(self, cells: [Text], line: Int) -> Row {
-  // This may be the only sign that a sample was written with commas.
-  if cells.size != @width {
-    fail mistake_on(line, "a row has a different number of cells than the header")
-  }
-
-  Row {
-    name: cells[@name].trim(),
-    first: cells[@first].trim(),
-    second: cells[@second].trim(),
-    alternative: cells[@alternative].trim(),
-    alpha: cells[@alpha].trim(),
-  }
-}
+// Why a row isn't an exercise.
+pub data Problem { message: Text }
 
 spec fn is_sample(cell: Str) -> Bool {
   cell.word_list().size > 0 and every word in cell.word_list() { is_decimal(word) }
 }
 
-fn read_exercise(take row: Row, line: Int) -> Exercise {
+pub fn Exercise.of_row(take row: Row) -> Exercise {
   // **A row is refused only for a mistake in it.**
   claim succeeds
     == (not row.name.is_blank()
@@ -145,28 +44,28 @@ fn read_exercise(take row: Row, line: Int) -> Exercise {
       and read_alpha(row.alpha) is not none)
   claim if succeeds { result.row == row }
 
-  if row.name.is_blank() { fail mistake_on(line, "the exercise has no name") }
-  first = read_sample(row.first, "first", line)
-  second = read_sample(row.second, "second", line)
+  if row.name.is_blank() { fail Problem { message: "the exercise has no name" } }
+  first = read_sample(row.first, "first")
+  second = read_sample(row.second, "second")
   alternative = Alternative.all.first_where(each => each.word == row.alternative)
-    else fail mistake_on(line, "the alternative must be less, greater or two-sided")
-  alpha =
-    read_alpha(row.alpha) else fail mistake_on(line, "alpha must be a number above 0 and below 1")
+    else fail Problem { message: "the alternative must be less, greater or two-sided" }
+  alpha = read_alpha(row.alpha)
+    else fail Problem { message: "alpha must be a number above 0 and below 1" }
   Exercise { row, first, second, alternative, alpha }
 }
 
-fn read_sample(cell: Str, column: Str, line: Int) -> Sample {
+fn read_sample(cell: Str, column: Str) -> Sample {
   claim succeeds == is_sample(cell)
   claim if succeeds { are_written_as(result, cell.word_list()) }
 
   var values = List<Fraction>()
   for word in cell.words() {
     value = Fraction.read(word)
-      else fail mistake_on(line, "{json.quote(word)} in the {column} sample isn't a number")
+      else fail Problem { message: "{json.quote(word)} in the {column} sample isn't a number" }
     values.push(value)
   }
 
-  if values.is_empty() { fail mistake_on(line, "the {column} sample is empty") }
+  if values.is_empty() { fail Problem { message: "the {column} sample is empty" } }
   values
 }
 

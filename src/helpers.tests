@@ -1,4 +1,5 @@
 import ./exact { Alternative }
+import ./exercise_file
 import ./exercises { Exercise }
 import ./fractions { Fraction }
 
@@ -20,7 +21,7 @@ pub fn exercise(
   alternative: Alternative,
   alpha: Str = "0.05",
 ) -> Exercise {
-  exercises.read(
+  exercise_file.read(
     "name,first,second,alternative,alpha\na,{first},{second},{alternative.word},{alpha}"
   )[0]
 }

@@ -7,6 +7,7 @@ import glue
 import io
 import system
 import tasks
+import ./exercise_file
 import ./exercises { Exercise }
 import ./generator
 import ./recheck { Recheck }
@@ -39,7 +40,9 @@ fn read_exercises(file: cli.File?) -> List<Exercise> {
     fail Failure { exit_code: 2, message: "{e}" }
   }
 
-  exercises.read(input) catch mistake { fail Failure { exit_code: 1, message: mistake.message } }
+  exercise_file.read(input) catch mistake {
+    fail Failure { exit_code: 1, message: mistake.message }
+  }
 }
 
 fn print(text: Str) {
