@@ -1,5 +1,6 @@
 // Reads the teacher's exercises from the same CSV file that her generator reads.
 import csv
+import ./ditto_marks { has_ditto_marks }
 import ./exercises { Exercise, Row }
 
 pub data Mistake { message: Text }
@@ -43,30 +44,6 @@ fn each_filled_row(bytes: [u8], handle: fn([Text], Int) fails Mistake) {
 
   if reader.end() is :invalid(kind) { fail mistake_on(reader.error_line(), "{kind.message()}") }
 }
-
-// CSV reads two ditto marks as the quotes around one cell, which joins their rows. That cell begins
-// with whatever ended the first mark's own cell.
-fn has_ditto_marks(cells: [Text]) -> Bool {
-  cells.any(cell => starts_with_separator(cell) and cell.has(',') and has_line_break(cell))
-    or is_joined_end_to_start(cells)
-}
-
-// If one line ends with a ditto mark and the next begins with one, their cell has no comma. The
-// joined row is then too long, unless more marks pair up within a line and swallow a row's commas.
-fn is_joined_end_to_start(cells: [Text]) -> Bool {
-  pairs = cells.filter(cell => cell.trim().starts_with(",") and cell.trim().ends_with(","))
-  cells.any(cell => cell.is_blank() and has_line_break(cell))
-    and not pairs.is_empty()
-    and pairs.sum(cell => cell.count(",")) >= cells.size - 1
-}
-
-const spaces = ascii_set(" \t")
-
-fn starts_with_separator(cell: Str) -> Bool {
-  cell.trim_start_chars(spaces).get(0) is some(',' | '\n' | '\r')
-}
-
-fn has_line_break(cell: Str) -> Bool { cell.has('\n') or cell.has('\r') }
 
 // Where each of a Row's cells is, among `width` columns.
 data Header { width: Int, name: Int, first: Int, second: Int, alternative: Int, alpha: Int }
