@@ -3,14 +3,14 @@
 Each call imports the generator itself. This file is loaded before main starts, so an import at
 the top would let a generator that can't load stop even --worked, which doesn't need it.
 """
-from stet import RawEstimate, RawKey
+from stet import RawKey
 
 
 def answer(first: str, second: str, alternative: str, alpha: str) -> RawKey:
     import answer_key
 
     key = answer_key.answer(first.split(), second.split(), alternative, alpha)
-    return RawKey(key.total, RawEstimate(key.p, key.significant))
+    return RawKey(key.total, key.p, key.significant)
 
 
 def bell_curve(total: float, mean: float, variance: float, alternative: str) -> float:

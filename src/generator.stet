@@ -3,15 +3,13 @@ import glue
 
 pub type Probability = F64 where 0 <= it <= 1
 
-// A p-value from the bell curve, and what the generator concludes from it.
-pub data Estimate { p: Probability, is_significant: Bool }
-
-pub data Key { total: Size, estimate: Estimate }
+// An exercise's old key: the first sample's rank total, its p-value by the bell curve, and what the
+// generator concludes from that.
+pub data Key { total: Size, p: Probability, is_significant: Bool }
 
 // What the Python returns, before any check. Narrower types here would turn a number that's out of
 // range into a panic, with nothing to tell the teacher.
-pub data RawEstimate { p: F64, is_significant: Bool }
-pub data RawKey { total: Int, estimate: RawEstimate }
+pub data RawKey { total: Int, p: F64, is_significant: Bool }
 
 // The generator's p-value isn't a number from 0 to 1.
 pub data WrongPValue { given: F64 }
@@ -22,17 +20,6 @@ pub fn checked_p_value(given: F64) -> Probability {
 
   if not 0 <= given <= 1 { fail WrongPValue { given } }
   given
-}
-
-pub fn RawEstimate.checked(self) -> Estimate {
-  claim succeeds == (0 <= @p <= 1)
-  claim if succeeds { result.is_copy_of(self) }
-
-  Estimate { p: checked_p_value(@p), is_significant: @is_significant }
-}
-
-pub spec fn Estimate.is_copy_of(self, raw: RawEstimate) -> Bool {
-  identical(@p, raw.p) and @is_significant == raw.is_significant
 }
 
 // A call panics if the Python exits, or returns a value of another type, so make it inside

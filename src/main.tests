@@ -1,6 +1,6 @@
 // These tests run the real main on a simulated machine.
 import server/scenarios { CommandResult, run_command, start_command, write_file }
-import ./generator { RawEstimate, Generator, RawKey }
+import ./generator { Generator, RawKey }
 import ./helpers { exercise }
 
 const header = "name,first,second,alternative,alpha\n"
@@ -557,7 +557,7 @@ ScriptedGenerator is Generator {
   fn answer(self, _first: Str, _second: Str, _alternative: Str, alpha: Str) -> RawKey
       fails glue.LibraryError {
     if alpha == "0.05" { return @key }
-    RawKey { total: 1, estimate: RawEstimate { p: 0.1587, is_significant: false } }
+    RawKey { total: 1, p: 0.1587, is_significant: false }
   }
 
   fn bell_curve(self, _total: F64, _mean: F64, _variance: F64, _alternative: Str) -> F64
@@ -566,7 +566,7 @@ ScriptedGenerator is Generator {
   }
 }
 
-const quiz_key = RawKey { total: 18, estimate: RawEstimate { p: 0.0142, is_significant: true } }
+const quiz_key = RawKey { total: 18, p: 0.0142, is_significant: true }
 
 // The exercise before the quiz is reported in full. Nothing follows it, not even the summary.
 fn expect_stop_at_quiz(problem: Str) {
@@ -628,7 +628,7 @@ fn each_wrong_p_value() -> (F64, Text) {
 
 test "a key whose p-value isn't from 0 to 1 stops the report there" with scenarios {
   (p, shown) = each_wrong_p_value()
-  key = RawKey { total: 18, estimate: RawEstimate { p, is_significant: false } }
+  key = RawKey { total: 18, p, is_significant: false }
   with Generator = ScriptedGenerator { key, trial: none } {
     expect_stop_at_quiz("gave the p-value {shown}, which isn't from 0 to 1")
   }

@@ -66,8 +66,7 @@ pub fn Recheck.of_exercise(exercise: Exercise) -> Recheck {
 
   // **An exercise is changed exactly when the two conclusions differ.**
   claim if succeeds {
-    (result.change is not none)
-      == (result.key.estimate.is_significant != result.answer.is_significant)
+    (result.change is not none) == (result.key.is_significant != result.answer.is_significant)
   }
 
   // **Ties are never blamed in an exercise that has none.**
@@ -127,9 +126,7 @@ pub fn Recheck.of_exercise(exercise: Exercise) -> Recheck {
   key = old_key(exercise)
   ranking = Ranking.shared(exercise.first, exercise.second)
   answer = exact.answer(ranking, exercise.alternative, exercise.alpha)
-  if key.estimate.is_significant == answer.is_significant {
-    return Recheck { key, answer, change: none }
-  }
+  if key.is_significant == answer.is_significant { return Recheck { key, answer, change: none } }
 
   if not ranks.has_ties(exercise.first + exercise.second) {
     return Recheck { key, answer, change: Change { cause: :approximation, trials: none } }
@@ -150,7 +147,8 @@ spec fn is_generators_key(key: Key, row: Row) -> Bool {
       and alternative == row.alternative
       and alpha == row.alpha
       and key.total == given.total
-      and key.estimate.is_copy_of(given.estimate)
+      and identical(key.p, given.p)
+      and key.is_significant == given.is_significant
   }
 }
 
@@ -165,8 +163,8 @@ spec fn is_generators_p_value(p: Fraction, ranking: Ranking, row: Row) -> Bool {
 }
 
 spec fn is_supported(cause: Cause, trials: Trials, key: Key) -> Bool {
-  ties_matter = trials.ties_fixed.is_significant != key.estimate.is_significant
-  approximation_matters = trials.approximation_fixed.is_significant != key.estimate.is_significant
+  ties_matter = trials.ties_fixed.is_significant != key.is_significant
+  approximation_matters = trials.approximation_fixed.is_significant != key.is_significant
   ties_matter == (cause is :ties | :either)
     and approximation_matters == (cause is :approximation | :either)
 }
@@ -201,5 +199,5 @@ fn old_key(exercise: Exercise) -> Key {
   total = Ranking.in_input_order(exercise.first, exercise.second).first_total / 2
   if given.total != total { fail WrongTotal { given: given.total, expected: total } }
 
-  Key { total, estimate: given.estimate.checked() }
+  Key { total, p: generator.checked_p_value(given.p), is_significant: given.is_significant }
 }

@@ -1,11 +1,11 @@
 import ./exact { Alternative }
-import ./generator { Estimate, RawEstimate, RawKey }
+import ./generator { RawKey }
 import ./helpers { Scores, exercise, number, written }
 
 test "the key comes from the real generator" {
   key = old_key(exercise("1 2 3", "4 5 6", :two_sided))
-  expect key.total == 6 and key.estimate.is_significant
-  expect (key.estimate.p - 0.049534613).abs() < 1e-9
+  expect key.total == 6 and key.is_significant
+  expect (key.p - 0.049534613).abs() < 1e-9
 }
 
 test "the generator ranks in input order" (
@@ -21,11 +21,7 @@ test "the generator reads unusual numbers as we do" {
 }
 
 test "a key with another rank total is refused" {
-  Generator.answer.answer_next(RawKey {
-    total: 7,
-    estimate: RawEstimate { p: 0.5, is_significant: false },
-  })
-
+  Generator.answer.answer_next(RawKey { total: 7, p: 0.5, is_significant: false })
   expect Recheck.of_exercise(exercise("1 2 3", "4 5 6", :less)) fails WrongTotal {
     given: 7,
     expected: 6,
@@ -34,12 +30,8 @@ test "a key with another rank total is refused" {
 
 test "a key's p-value may be exactly 0 or 1" {
   p = each(0.0, 1.0)
-  Generator.answer.answer_next(RawKey {
-    total: 1,
-    estimate: RawEstimate { p, is_significant: true },
-  })
-
-  expect old_key(exercise("1", "2", :less)).estimate == Estimate { p, is_significant: true }
+  Generator.answer.answer_next(RawKey { total: 1, p, is_significant: true })
+  expect old_key(exercise("1", "2", :less)) == Key { total: 1, p, is_significant: true }
 }
 
 fn cause_in(first: Str, second: Str, alternative: Alternative) -> Cause? {
@@ -62,7 +54,7 @@ test "a key that finds a difference between equal values is blamed on ties" {
 test "with no ties, fixing them gives the old key" (alternative: Alternative) {
   untied = exercise("3 9 4", "1 8 2 7 5", alternative)
   trial = run_trials(untied, Ranking.shared(untied.first, untied.second)).ties_fixed
-  key = old_key(untied).estimate
+  key = old_key(untied)
   expect trial
     == CurveAnswer { p: number(key.p.without_exponent()), is_significant: key.is_significant }
 }

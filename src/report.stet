@@ -76,8 +76,8 @@ fn key_line(key: Key) -> Line {
   Line {
     label: "old key",
     doubled_total: 2 * key.total,
-    conclusion: conclusion(key.estimate.is_significant),
-    p_value: "p = {key.estimate.p.to_fixed(4)}",
+    conclusion: conclusion(key.is_significant),
+    p_value: "p = {key.p.to_fixed(4)}",
   }
 }
 

@@ -1,11 +1,10 @@
-import ./generator { Generator, Probability, RawEstimate, RawKey }
+import ./generator { Generator, Probability, RawKey }
 import ./helpers { exercise, number }
 
 // The conclusion and p-value of "shared ranks only", if the bell curve gives `p`. Alpha has to be
 // below 5/6, so that the old key here is wrong.
 fn trial_shown(p: Probability, alpha: Str) -> Text {
-  estimate = RawEstimate { p: 0, is_significant: true }
-  Generator.answer.answer_next(RawKey { total: 4, estimate })
+  Generator.answer.answer_next(RawKey { total: 4, p: 0, is_significant: true })
   Generator.bell_curve.answer_next(p)
   tied = exercise("1 2", "2 1", :less, alpha)
   trial = describe(tied, Recheck.of_exercise(tied)).lines()[2]
