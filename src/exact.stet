@@ -244,7 +244,8 @@ pub fn Totals.critical_extremity(self, alpha: Fraction) -> Int? {
   rising.get(low)
 }
 
-fn is_significant(p: Fraction, alpha: Fraction) -> Bool { not alpha.is_below(p) }
+// The rule for every conclusion but the old key's: p is at most alpha.
+pub fn is_significant(p: Fraction, alpha: Fraction) -> Bool { not alpha.is_below(p) }
 
 // **Reordering a sample never changes the new answer.**
 pub proof fn order_is_ignored(

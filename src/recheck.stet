@@ -14,18 +14,18 @@ pub data Change { cause: Cause, trials: Trials? }
 
 // The exercise solved twice more, each time with just one of the generator's two faults fixed.
 pub data Trials {
-  ties_fixed: CurveAnswer,            // shared ranks, and the bell curve
-  approximation_fixed: exact.Answer,  // ranks in input order, and exact counting
+  shared_ranks_only: SharedRanksOnly,  // shared ranks, and the bell curve
+  exact_count_only: exact.Answer,      // ranks in input order, and exact counting
 }
 
 // `p` is the shortest decimal that stands for the generator's float. The report rounds this same
 // number, so what it shows can't disagree with the conclusion.
-pub data CurveAnswer { p: Fraction, is_significant: Bool }
+pub data SharedRanksOnly { p: Fraction, is_significant: Bool }
 
 // With `either`, each fix is enough alone. With `both`, neither is.
 pub type Cause = ties | approximation | either | both
 
-table cause_of(is_ties_fix_enough: Bool, is_approximation_fix_enough: Bool) -> Cause {
+table cause_of(are_shared_ranks_enough: Bool, is_exact_count_enough: Bool) -> Cause {
   true  | false => :ties
   false | true  => :approximation
   true  | true  => :either
@@ -97,7 +97,7 @@ pub fn Recheck.of_exercise(exercise: Exercise) -> Recheck {
 
   // **"Exact count only" is the exact answer for ranks in input order.**
   claim if succeeds and result.change is some(change) and change.trials is some(trials) {
-    trials.approximation_fixed == exact.answer(
+    trials.exact_count_only == exact.answer(
       Ranking.in_input_order(exercise.first, exercise.second),
       exercise.alternative,
       exercise.alpha,
@@ -108,10 +108,10 @@ pub fn Recheck.of_exercise(exercise: Exercise) -> Recheck {
   // - The formulas for their mean and variance are only tested.
   claim if succeeds and result.change is some(change) and change.trials is some(trials) {
     if are_all_tied(exercise.first + exercise.second) {
-      trials.ties_fixed.p == Fraction(1, 1) and not trials.ties_fixed.is_significant
+      trials.shared_ranks_only.p == Fraction(1, 1) and not trials.shared_ranks_only.is_significant
     } else {
       is_generators_p_value(
-        trials.ties_fixed.p,
+        trials.shared_ranks_only.p,
         Ranking.shared(exercise.first, exercise.second),
         exercise.row,
       )
@@ -120,7 +120,7 @@ pub fn Recheck.of_exercise(exercise: Exercise) -> Recheck {
 
   // **It's significant exactly when its p-value is at most alpha as written.**
   claim if succeeds and result.change is some(change) and change.trials is some(trials) {
-    trials.ties_fixed.is_significant == not exercise.alpha.less(trials.ties_fixed.p)
+    trials.shared_ranks_only.is_significant == not exercise.alpha.less(trials.shared_ranks_only.p)
   }
 
   key = old_key(exercise)
@@ -134,8 +134,8 @@ pub fn Recheck.of_exercise(exercise: Exercise) -> Recheck {
 
   trials = run_trials(exercise, ranking)
   cause = cause_of(
-    trials.ties_fixed.is_significant == answer.is_significant,
-    trials.approximation_fixed.is_significant == answer.is_significant,
+    trials.shared_ranks_only.is_significant == answer.is_significant,
+    trials.exact_count_only.is_significant == answer.is_significant,
   )
   Recheck { key, answer, change: Change { cause, trials } }
 }
@@ -163,8 +163,8 @@ spec fn is_generators_p_value(p: Fraction, ranking: Ranking, row: Row) -> Bool {
 }
 
 spec fn is_supported(cause: Cause, trials: Trials, key: Key) -> Bool {
-  ties_matter = trials.ties_fixed.is_significant != key.is_significant
-  approximation_matters = trials.approximation_fixed.is_significant != key.is_significant
+  ties_matter = trials.shared_ranks_only.is_significant != key.is_significant
+  approximation_matters = trials.exact_count_only.is_significant != key.is_significant
   ties_matter == (cause is :ties | :either)
     and approximation_matters == (cause is :approximation | :either)
 }
@@ -173,8 +173,11 @@ fn run_trials(exercise: Exercise, shared_ranks: Ranking) -> Trials {
   by_order = Ranking.in_input_order(exercise.first, exercise.second)
   p = bell_curve_p(exercise, shared_ranks)
   Trials {
-    ties_fixed: CurveAnswer { p, is_significant: not exercise.alpha.is_below(p) },
-    approximation_fixed: exact.answer(by_order, exercise.alternative, exercise.alpha),
+    shared_ranks_only: SharedRanksOnly {
+      p,
+      is_significant: exact.is_significant(p, exercise.alpha),
+    },
+    exact_count_only: exact.answer(by_order, exercise.alternative, exercise.alpha),
   }
 }
 

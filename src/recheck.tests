@@ -53,8 +53,8 @@ test "a key that finds a difference between equal values is blamed on ties" {
 
 test "with no ties, fixing them gives the old key" (alternative: Alternative) {
   untied = exercise("3 9 4", "1 8 2 7 5", alternative)
-  trial = run_trials(untied, Ranking.shared(untied.first, untied.second)).ties_fixed
+  trial = run_trials(untied, Ranking.shared(untied.first, untied.second)).shared_ranks_only
   key = old_key(untied)
   expect trial
-    == CurveAnswer { p: number(key.p.without_exponent()), is_significant: key.is_significant }
+    == SharedRanksOnly { p: number(key.p.without_exponent()), is_significant: key.is_significant }
 }

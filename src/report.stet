@@ -6,7 +6,7 @@ import ./exercises { Exercise }
 import ./fractions { Fraction }
 import ./generator { Key }
 import ./ranks { Ranking }
-import ./recheck { Cause, CurveAnswer, Recheck }
+import ./recheck { Cause, SharedRanksOnly, Recheck }
 import ./rounding { decimal_text, is_probability, printed }
 import ./wording { conclusion, exact_text, halved }
 
@@ -19,10 +19,10 @@ pub fn describe(exercise: Exercise, checked: Recheck) -> Text {
   )
 
   // "Shared ranks only" shows this recheck's trial, by this exercise's alpha.
-  claim before curve_line(_, answer, alpha) {
+  claim before shared_ranks_only_line(_, trial, alpha) {
     checked.change is some(change)
       and change.trials is some(trials)
-      and answer == trials.ties_fixed
+      and trial == trials.shared_ranks_only
       and alpha == exercise.alpha
   }
 
@@ -35,8 +35,10 @@ pub fn describe(exercise: Exercise, checked: Recheck) -> Text {
   var lines = List<Line>()
   lines.push(key_line(checked.key))
   if checked.change is some(change) and change.trials is some(trials) {
-    lines.push(curve_line(checked.answer.doubled_total, trials.ties_fixed, exercise.alpha))
-    lines.push(exact_line("exact count only", trials.approximation_fixed, exercise.alpha))
+    lines.push(
+      shared_ranks_only_line(checked.answer.doubled_total, trials.shared_ranks_only, exercise.alpha)
+    )
+    lines.push(exact_line("exact count only", trials.exact_count_only, exercise.alpha))
   }
 
   lines.push(exact_line("new answer", checked.answer, exercise.alpha))
@@ -81,34 +83,34 @@ fn key_line(key: Key) -> Line {
   }
 }
 
-spec fn is_judged_by(answer: CurveAnswer, alpha: Fraction) -> Bool {
-  is_probability(answer.p)
+spec fn is_judged_by(trial: SharedRanksOnly, alpha: Fraction) -> Bool {
+  is_probability(trial.p)
     and alpha.numerator.value() > 0
-    and answer.is_significant == not alpha.less(answer.p)
+    and trial.is_significant == not alpha.less(trial.p)
 }
 
-fn curve_line(doubled_total: Int, answer: CurveAnswer, alpha: Fraction) -> Line {
-  spec is_tiny = answer.p.numerator.value() * pow10(12) < answer.p.denominator.value()
-  claim result.conclusion == conclusion(answer.is_significant)
+fn shared_ranks_only_line(doubled_total: Int, trial: SharedRanksOnly, alpha: Fraction) -> Line {
+  spec is_tiny = trial.p.numerator.value() * pow10(12) < trial.p.denominator.value()
+  claim result.conclusion == conclusion(trial.is_significant)
 
   // **A bound is shown exactly when the p-value is significant and below it.**
-  claim (result.p_value == "p < 1e-12") == (answer.is_significant and is_tiny)
+  claim (result.p_value == "p < 1e-12") == (trial.is_significant and is_tiny)
 
   // **Any other p-value is shown as a decimal that isn't 0, and agrees with the conclusion.**
-  claim if is_judged_by(answer, alpha) and result.p_value != "p < 1e-12" {
-    result.p_value == "p = {decimal_text(answer.p, alpha)}"
-      and printed(decimal_text(answer.p, alpha)) is some(shown)
+  claim if is_judged_by(trial, alpha) and result.p_value != "p < 1e-12" {
+    result.p_value == "p = {decimal_text(trial.p, alpha)}"
+      and printed(decimal_text(trial.p, alpha)) is some(shown)
       and shown.units != 0
-      and answer.is_significant == not shown.is_above(alpha)
+      and trial.is_significant == not shown.is_above(alpha)
   }
 
   // The generator's floats give 0 for a p-value that's small enough.
-  is_bounded = answer.is_significant and answer.p.is_below(Fraction(1, 1_000_000_000_000))
+  is_bounded = trial.is_significant and trial.p.is_below(Fraction(1, 1_000_000_000_000))
   Line {
     label: "shared ranks only",
     doubled_total,
-    conclusion: conclusion(answer.is_significant),
-    p_value: if is_bounded { "p < 1e-12" } else { "p = {decimal_text(answer.p, alpha)}" },
+    conclusion: conclusion(trial.is_significant),
+    p_value: if is_bounded { "p < 1e-12" } else { "p = {decimal_text(trial.p, alpha)}" },
   }
 }
 
