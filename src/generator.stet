@@ -3,10 +3,6 @@ import glue
 
 pub type Probability = F64 where 0 <= it <= 1
 
-// An exercise's old key: the first sample's rank total, its p-value by the bell curve, and what the
-// generator concludes from that.
-pub data Key { total: Size, p: Probability, is_significant: Bool }
-
 // What the Python returns, before any check. Narrower types here would turn a number that's out of
 // range into a panic, with nothing to tell the teacher.
 pub data RawKey { total: Int, p: F64, is_significant: Bool }

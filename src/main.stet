@@ -10,6 +10,7 @@ import tasks
 import ./exercise_file
 import ./exercises { Exercise }
 import ./generator
+import ./old_key
 import ./recheck { Recheck }
 import ./report
 import ./worked_text { ValueStyle }
@@ -56,7 +57,7 @@ fn check_exercise(exercise: Exercise) -> Recheck {
     problem = match e {
       glue.LibraryError(error) => "failed: {error.message}"
       tasks.StopReport(_) => "crashed, or gave an answer of the wrong type"
-      recheck.WrongTotal(total) => "gave the rank total {total.given}, and not {total.expected}"
+      old_key.WrongTotal(total) => "gave the rank total {total.given}, and not {total.expected}"
       generator.WrongPValue(p) => "gave the p-value {p.given}, which isn't from 0 to 1"
     }
 

@@ -4,10 +4,11 @@ import unicode
 import ./exact
 import ./exercises { Exercise }
 import ./fractions { Fraction }
-import ./generator { Key }
+import ./old_key { Key }
 import ./ranks { Ranking }
-import ./recheck { Cause, SharedRanksOnly, Recheck }
+import ./recheck { Cause, Recheck }
 import ./rounding { decimal_text, is_probability, printed }
+import ./trials { SharedRanksOnly }
 import ./wording { conclusion, exact_text, halved }
 
 pub fn describe(exercise: Exercise, checked: Recheck) -> Text {
