@@ -1,4 +1,5 @@
-// Counts the groups of ranks that reach each total, by dynamic programming.
+// Counts the groups of ranks that reach each total, by dynamic programming. Here a rank is any
+// whole number, and a total is in the same units, so doubled ranks give doubled totals.
 import big { Nat }
 
 // The number of ways to choose `size` of the ranks so that they add up to `total`. A group either

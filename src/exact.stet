@@ -17,59 +17,64 @@ pub table Alternative | word: Str {
 // `p` isn't reduced. It's the number of unusual groups over the number of all groups.
 pub data Answer { doubled_total: Int, p: Fraction, is_significant: Bool }
 
-// How far a total is from the average group's, times the number of ranks so that it's whole.
-spec fn distance(total: Int, ranking: Ranking) -> Int {
-  offset = total * ranking.ranks.size - ranking.first_size * ranking.ranks.sum()
-  max(offset, -offset)
+// A doubled total's distance from the average group's, times the number of ranks to keep it whole.
+spec fn distance(doubled_total: Int, ranking: Ranking) -> Int {
+  scaled_offset =
+    doubled_total * ranking.doubled_ranks.size - ranking.first_size * ranking.doubled_ranks.sum()
+  max(scaled_offset, -scaled_offset)
 }
 
-// Whether `total` would count toward the p-value if the first sample's total were `observed`.
+// Whether a total would count toward the p-value if the first sample had the observed one.
 pub spec fn is_unusual(
-  total: Int,
-  observed: Int,
+  doubled_total: Int,
+  doubled_observed: Int,
   ranking: Ranking,
   alternative: Alternative,
 ) -> Bool {
   match alternative {
-    :less => total <= observed
-    :greater => total >= observed
-    :two_sided => distance(total, ranking) >= distance(observed, ranking)
+    :less => doubled_total <= doubled_observed
+    :greater => doubled_total >= doubled_observed
+    :two_sided => distance(doubled_total, ranking) >= distance(doubled_observed, ranking)
   }
 }
 
 // The numerator of that p-value.
-pub spec fn unusual_groups(observed: Int, ranking: Ranking, alternative: Alternative) -> Int {
-  unusual_groups_below(ranking.ranks.sum() + 1, observed, ranking, alternative)
-}
-
-spec fn unusual_groups_below(
-  limit: Int,
-  observed: Int,
+pub spec fn unusual_groups(
+  doubled_observed: Int,
   ranking: Ranking,
   alternative: Alternative,
 ) -> Int {
-  if limit <= 0 { return 0 }
-  total = limit - 1
-  groups = ways(ranking.ranks, ranking.first_size, total)
-  unusual_groups_below(total, observed, ranking, alternative)
-    + if is_unusual(total, observed, ranking, alternative) { groups } else { 0 }
+  unusual_groups_below(ranking.doubled_ranks.sum() + 1, doubled_observed, ranking, alternative)
 }
 
-// The conclusion if the first sample's total were `observed`.
+spec fn unusual_groups_below(
+  doubled_limit: Int,
+  doubled_observed: Int,
+  ranking: Ranking,
+  alternative: Alternative,
+) -> Int {
+  if doubled_limit <= 0 { return 0 }
+  doubled_total = doubled_limit - 1
+  groups = ways(ranking.doubled_ranks, ranking.first_size, doubled_total)
+  unusual_groups_below(doubled_total, doubled_observed, ranking, alternative)
+    + if is_unusual(doubled_total, doubled_observed, ranking, alternative) { groups } else { 0 }
+}
+
+// The conclusion if the first sample had this total.
 pub spec fn would_be_significant(
-  observed: Int,
+  doubled_observed: Int,
   ranking: Ranking,
   alternative: Alternative,
   alpha: Fraction,
 ) -> Bool {
-  unusual_groups(observed, ranking, alternative) * alpha.denominator.value()
-    <= alpha.numerator.value() * choose(ranking.ranks.size, ranking.first_size)
+  unusual_groups(doubled_observed, ranking, alternative) * alpha.denominator.value()
+    <= alpha.numerator.value() * choose(ranking.doubled_ranks.size, ranking.first_size)
 }
 
 pub fn answer(ranking: Ranking, alternative: Alternative, alpha: Fraction) -> Answer {
-  claim result.doubled_total == ranking.first_total
-  claim result.p.numerator.value() == unusual_groups(ranking.first_total, ranking, alternative)
-  claim result.p.denominator.value() == choose(ranking.ranks.size, ranking.first_size)
+  claim result.doubled_total == ranking.doubled_total
+  claim result.p.numerator.value() == unusual_groups(ranking.doubled_total, ranking, alternative)
+  claim result.p.denominator.value() == choose(ranking.doubled_ranks.size, ranking.first_size)
   claim 0 <= result.p.numerator.value() <= result.p.denominator.value()
 
   // **Significance is decided from the exact fraction.**
@@ -80,7 +85,8 @@ pub fn answer(ranking: Ranking, alternative: Alternative, alpha: Fraction) -> An
   Totals(ranking, alternative).answer(alpha)
 }
 
-// A total that some group reaches. The more unusual it is, the higher its extremity.
+// A total that some group reaches. The more unusual it is, the higher its extremity, which is only
+// ever compared with another's.
 pub data Total { doubled: Int, groups: Nat, extremity: Int }
 
 // Every total that some group reaches, lowest first.
@@ -94,27 +100,27 @@ pub type Totals {
     @reached[earlier].doubled < @reached[later].doubled
   }
   claim every doubled: Int {
-    if ways(@ranking.ranks, @ranking.first_size, doubled) > 0 {
+    if ways(@ranking.doubled_ranks, @ranking.first_size, doubled) > 0 {
       any total in @reached { total.doubled == doubled }
     }
   }
   claim @reached.sum(total => total.groups.value())
-    == choose(@ranking.ranks.size, @ranking.first_size)
-  claim every observed: Int {
-    groups_from(extremity(observed, @ranking, @alternative), @reached)
-      == unusual_groups(observed, @ranking, @alternative)
+    == choose(@ranking.doubled_ranks.size, @ranking.first_size)
+  claim every doubled_observed: Int {
+    groups_from(extremity(doubled_observed, @ranking, @alternative), @reached)
+      == unusual_groups(doubled_observed, @ranking, @alternative)
   }
 
 pub spec fn Total.is_true_of(self, ranking: Ranking, alternative: Alternative) -> Bool {
-  0 < @groups.value() == ways(ranking.ranks, ranking.first_size, @doubled)
+  0 < @groups.value() == ways(ranking.doubled_ranks, ranking.first_size, @doubled)
     and @extremity == extremity(@doubled, ranking, alternative)
 }
 
-pub spec fn extremity(total: Int, ranking: Ranking, alternative: Alternative) -> Int {
+pub spec fn extremity(doubled_total: Int, ranking: Ranking, alternative: Alternative) -> Int {
   match alternative {
-    :less => -total
-    :greater => total
-    :two_sided => distance(total, ranking)
+    :less => -doubled_total
+    :greater => doubled_total
+    :two_sided => distance(doubled_total, ranking)
   }
 }
 
@@ -124,7 +130,7 @@ pub spec fn groups_from(lowest_extremity: Int, totals: [Total]) -> Int {
 
 pub fn Totals.new(ranking: Ranking, alternative: Alternative) -> Totals {
   var reached = List<Total>()
-  by_total = counts.by_total(ranking.ranks, ranking.first_size)
+  by_total = counts.by_total(ranking.doubled_ranks, ranking.first_size)
   for doubled, groups in by_total {
     invariant every total in reached {
       total.doubled < doubled and total.is_true_of(ranking, alternative)
@@ -134,16 +140,16 @@ pub fn Totals.new(ranking: Ranking, alternative: Alternative) -> Totals {
       reached[earlier].doubled < reached[later].doubled
     }
 
-    invariant every seen in 0..doubled {
-      if ways(ranking.ranks, ranking.first_size, seen) > 0 {
-        any total in reached { total.doubled == seen }
+    invariant every doubled_seen in 0..doubled {
+      if ways(ranking.doubled_ranks, ranking.first_size, doubled_seen) > 0 {
+        any total in reached { total.doubled == doubled_seen }
       }
     }
 
     invariant reached.sum(total => total.groups.value()) == counts.sum_of(by_total[..doubled])
-    invariant every observed: Int {
-      groups_from(extremity(observed, ranking, alternative), reached)
-        == unusual_groups_below(doubled, observed, ranking, alternative)
+    invariant every doubled_observed: Int {
+      groups_from(extremity(doubled_observed, ranking, alternative), reached)
+        == unusual_groups_below(doubled, doubled_observed, ranking, alternative)
     }
 
     if groups.is_zero() { continue }
@@ -153,25 +159,27 @@ pub fn Totals.new(ranking: Ranking, alternative: Alternative) -> Totals {
   Totals { ranking, alternative, reached }
 }
 
-fn extremity_of(total: Int, ranking: Ranking, alternative: Alternative) -> Int {
-  claim result == extremity(total, ranking, alternative)
+fn extremity_of(doubled_total: Int, ranking: Ranking, alternative: Alternative) -> Int {
+  claim result == extremity(doubled_total, ranking, alternative)
 
   match alternative {
-    :less => -total
-    :greater => total
-    :two_sided => (total * ranking.ranks.size - ranking.first_size * ranking.ranks.sum()).abs()
+    :less => -doubled_total
+    :greater => doubled_total
+    :two_sided => (
+      doubled_total * ranking.doubled_ranks.size - ranking.first_size * ranking.doubled_ranks.sum()
+    ).abs()
   }
 }
 
 pub fn Totals.observed_extremity(self) -> Int {
-  extremity_of(@ranking.first_total, @ranking, @alternative)
+  extremity_of(@ranking.doubled_total, @ranking, @alternative)
 }
 
 // The share of groups that have at least this extremity, which is the p-value of a total that has
 // it.
 pub fn Totals.tail(self, lowest_extremity: Int) -> Fraction {
   claim result.numerator.value() == groups_from(lowest_extremity, @reached)
-  claim result.denominator.value() == choose(@ranking.ranks.size, @ranking.first_size)
+  claim result.denominator.value() == choose(@ranking.doubled_ranks.size, @ranking.first_size)
   claim 0 <= result.numerator.value() <= result.denominator.value()
 
   var unusual = Nat.zero(), all = Nat.zero()
@@ -187,11 +195,11 @@ pub fn Totals.tail(self, lowest_extremity: Int) -> Fraction {
 
 pub fn Totals.answer(self, alpha: Fraction) -> Answer {
   p = @tail(@observed_extremity())
-  Answer { doubled_total: @ranking.first_total, p, is_significant: is_significant(p, alpha) }
+  Answer { doubled_total: @ranking.doubled_total, p, is_significant: is_significant(p, alpha) }
 }
 
 pub fn Totals.smallest_p(self) -> Fraction {
-  claim result.denominator.value() == choose(@ranking.ranks.size, @ranking.first_size)
+  claim result.denominator.value() == choose(@ranking.doubled_ranks.size, @ranking.first_size)
   claim any total in @reached {
     result.numerator.value() == groups_from(total.extremity, @reached)
   }
@@ -206,7 +214,7 @@ pub fn Totals.smallest_p(self) -> Fraction {
 // Whether the share of groups with at least this extremity is at most alpha.
 pub spec fn Totals.is_rare(self, lowest_extremity: Int, alpha: Fraction) -> Bool {
   groups_from(lowest_extremity, @reached) * alpha.denominator.value()
-    <= alpha.numerator.value() * choose(@ranking.ranks.size, @ranking.first_size)
+    <= alpha.numerator.value() * choose(@ranking.doubled_ranks.size, @ranking.first_size)
 }
 
 // The lowest extremity of a significant total, or none if no total is significant.
@@ -280,11 +288,17 @@ pub proof fn splits_go_by_their_totals(
   claim if Ranking.shared(first, second) returns own
       and Ranking.shared(other_first, other_second) returns other
       and answer(other, alternative, alpha) returns others {
-    others.is_significant == would_be_significant(other.first_total, own, alternative, alpha)
+    others.is_significant == would_be_significant(other.doubled_total, own, alternative, alpha)
   } by {
     before = Ranking.shared(first, second)
     after = Ranking.shared(other_first, other_second)
     ranks.splits_share_ranks(first, second, other_first, other_second)
-    own_total_is_ignored(before.ranks.sum() + 1, after.first_total, before, after, alternative)
+    own_total_is_ignored(
+      before.doubled_ranks.sum() + 1,
+      after.doubled_total,
+      before,
+      after,
+      alternative,
+    )
   }
 }

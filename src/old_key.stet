@@ -28,7 +28,7 @@ pub fn Key.of_exercise(exercise: Exercise) -> Key {
   given = tasks.isolated(() => Generator.answer(row.first, row.second, row.alternative, row.alpha))
 
   // A generator that ranked in some other way would have its own mistake blamed on ties.
-  total = Ranking.in_input_order(exercise.first, exercise.second).first_total / 2
+  total = Ranking.in_input_order(exercise.first, exercise.second).doubled_total / 2
   if given.total != total { fail WrongTotal { given: given.total, expected: total } }
 
   Key { total, p: generator.checked_p_value(given.p), is_significant: given.is_significant }

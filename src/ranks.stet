@@ -1,15 +1,16 @@
 // Ranks the values of two samples together. Tied values share the average of their places, which
-// may end in a half, so every rank and total in this program is doubled to keep it whole.
+// may end in a half, so a rank or a total is often doubled to keep it whole. Its name then has
+// "doubled" in it, here and in every other module.
 part proofs/ranks
 
 import ./fractions { Fraction }
 
 // All that the test needs to know about two samples.
 pub data Ranking {
-  ranks: List<Int>,  // the doubled ranks of both samples, lowest first
+  doubled_ranks: List<Int>,  // those of both samples, lowest first
   first_size: Size,
-  first_total: Int,  // the sum of the first sample's doubled ranks
-} where first_size <= ranks.size
+  doubled_total: Int,  // the sum of the first sample's doubled ranks
+} where first_size <= doubled_ranks.size
 
 // A value and its ties fill the places from just after the smaller values to just before the larger
 // ones. Its doubled rank is the first of those places plus the last.
@@ -23,7 +24,7 @@ pub spec fn doubled_ranks(pool: [Fraction]) -> [Int] {
   pool.map(value => doubled_rank(value, pool))
 }
 
-fn rank_in(value: Fraction, pool: [Fraction]) -> Int {
+fn doubled_rank_in(value: Fraction, pool: [Fraction]) -> Int {
   claim result == doubled_rank(value, pool)
 
   smaller = pool.count(other => other.is_below(value))
@@ -33,14 +34,18 @@ fn rank_in(value: Fraction, pool: [Fraction]) -> Int {
 
 pub fn Ranking.shared(first: [Fraction], second: [Fraction]) -> Ranking {
   claim result.first_size == first.size
-  claim result.first_total == first.sum(value => doubled_rank(value, first + second))
-  claim result.ranks.is_sorted()
-  claim is_permutation(result.ranks, doubled_ranks(first + second))
+  claim result.doubled_total == first.sum(value => doubled_rank(value, first + second))
+  claim result.doubled_ranks.is_sorted()
+  claim is_permutation(result.doubled_ranks, doubled_ranks(first + second))
 
   pool = first + second
-  ranks = pool.map(value => rank_in(value, pool))
-  prove ranks == doubled_ranks(first + second)
-  Ranking { ranks: ranks.sorted(), first_size: first.size, first_total: ranks[..first.size].sum() }
+  doubled = pool.map(value => doubled_rank_in(value, pool))
+  prove doubled == doubled_ranks(first + second)
+  Ranking {
+    doubled_ranks: doubled.sorted(),
+    first_size: first.size,
+    doubled_total: doubled[..first.size].sum(),
+  }
 }
 
 // Whether the value at `a` is ranked before the one at `b`, when ties are broken by input order.
@@ -50,12 +55,12 @@ pub spec fn comes_before(pool: [Fraction], a: Int, b: Int) -> Bool {
     and (pool[a].less(pool[b]) or (a < b and not pool[b].less(pool[a])))
 }
 
-// The rank in input order of the value at `at`. It isn't doubled.
+// The rank in input order of the value at `at`.
 pub spec fn place(pool: [Fraction], at: Int) -> Int {
   range_list(0, pool.size).count(other => comes_before(pool, other, at)) + 1
 }
 
-// The first sample's rank total in input order. It isn't doubled.
+// The first sample's rank total in input order.
 pub spec fn input_order_total(first: [Fraction], second: [Fraction]) -> Int {
   range_list(0, first.size).sum(at => place(first + second, at))
 }
@@ -64,31 +69,32 @@ pub spec fn input_order_total(first: [Fraction], second: [Fraction]) -> Int {
 // each tie with the second.
 pub fn Ranking.in_input_order(first: [Fraction], second: [Fraction]) -> Ranking {
   claim result.first_size == first.size
-  claim result.first_total == 2 * input_order_total(first, second)
-  claim result.ranks.size == first.size + second.size
-  claim every at, rank in result.ranks { rank == 2 * (at + 1) }
+  claim result.doubled_total == 2 * input_order_total(first, second)
+  claim result.doubled_ranks.size == first.size + second.size
+  claim every at, doubled in result.doubled_ranks { doubled == 2 * (at + 1) }
 
   proof total_from_wins(first, second)
   wins = first.sum(value => second.count(other => other.is_below(value)))
   Ranking {
-    ranks: List.filled_by(first.size + second.size, at => 2 * (at + 1)),
+    doubled_ranks: List.filled_by(first.size + second.size, at => 2 * (at + 1)),
     first_size: first.size,
-    first_total: first.size * (first.size + 1) + 2 * wins,
+    doubled_total: first.size * (first.size + 1) + 2 * wins,
   }
 }
 
 // The average rank total over all groups of the first sample's size.
-pub fn Ranking.doubled_mean(self) -> Int { @first_size * (@ranks.size + 1) }
+pub fn Ranking.doubled_mean(self) -> Int { @first_size * (@doubled_ranks.size + 1) }
 
 pub fn Ranking.mean(self) -> F64 { F64(@doubled_mean()) / 2 }
 
 // The variance of those totals, which ties make smaller.
 pub fn Ranking.variance(self) -> F64 {
-  require @ranks.size >= 2
+  require @doubled_ranks.size >= 2
 
-  size = @ranks.size
-  doubled_squares = @ranks.sum(rank => (rank - (size + 1)).pow(2))
-  F64(@first_size * (size - @first_size)) * F64(doubled_squares) / F64(4 * size * (size - 1))
+  size = @doubled_ranks.size
+  doubled_mean_rank = size + 1
+  quadrupled_squares = @doubled_ranks.sum(doubled => (doubled - doubled_mean_rank).pow(2))
+  F64(@first_size * (size - @first_size)) * F64(quadrupled_squares) / F64(4 * size * (size - 1))
 }
 
 pub spec fn are_distinct(pool: [Fraction]) -> Bool {
@@ -155,14 +161,15 @@ pub proof fn splits_share_ranks(
 ) {
   require is_permutation(first + second, other_first + other_second)
 
-  claim Ranking.shared(first, second).ranks == Ranking.shared(other_first, other_second).ranks
+  claim Ranking.shared(first, second).doubled_ranks
+    == Ranking.shared(other_first, other_second).doubled_ranks
 
   pool = first + second
   reordered = other_first + other_second
   prove reordered.map(value => doubled_rank(value, pool)) == doubled_ranks(reordered)
-  before = Ranking.shared(first, second).ranks
-  after = Ranking.shared(other_first, other_second).ranks
-  permutation_sorted(before, after, (a, b) => a < b)
+  doubled_before = Ranking.shared(first, second).doubled_ranks
+  doubled_after = Ranking.shared(other_first, other_second).doubled_ranks
+  permutation_sorted(doubled_before, doubled_after, (a, b) => a < b)
 }
 
 // **Input order gives each value a rank of its own, from 1 up. The smaller of two values has the
@@ -190,6 +197,6 @@ pub proof fn only_ties_change_ranks(first: [Fraction], second: [Fraction]) {
     shared_ranks == by_order
   } by {
     untied_total(first, second, first.size)
-    untied_ranks(first + second, Ranking.shared(first, second).ranks)
+    untied_ranks(first + second, Ranking.shared(first, second).doubled_ranks)
   }
 }

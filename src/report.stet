@@ -16,7 +16,7 @@ pub fn describe(exercise: Exercise, checked: Recheck) -> Text {
   spec name = printf.replace_control_chars(exercise.row.name)
   spec ranked = Ranking.shared(exercise.first, exercise.second)
   claim result.starts_with(
-    "{name} (sizes {ranked.first_size} and {ranked.ranks.size - ranked.first_size}, "
+    "{name} (sizes {ranked.first_size} and {ranked.doubled_ranks.size - ranked.first_size}, "
   )
 
   // "Shared ranks only" shows this recheck's trial, by this exercise's alpha.

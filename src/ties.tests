@@ -12,8 +12,10 @@ test "a value is listed once, however it's spelled" {
 test "the ranks are those that the new answer uses" (first: Scores, second: Scores) {
   ties = list(values(first), values(second))
   expect Ranking.shared(values(first), values(second)) == Ranking {
-    ranks: ties.flat_map(tie => List.filled(tie.in_first + tie.in_second, tie.doubled_rank())),
+    doubled_ranks: ties.flat_map(
+      tie => List.filled(tie.in_first + tie.in_second, tie.doubled_rank())
+    ),
     first_size: ties.sum(tie => tie.in_first),
-    first_total: ties.sum(tie => tie.in_first * tie.doubled_rank()),
+    doubled_total: ties.sum(tie => tie.in_first * tie.doubled_rank()),
   }
 }

@@ -58,7 +58,7 @@ fn bell_curve_p(exercise: Exercise, ranking: Ranking) -> Fraction {
   // If all the values are equal there's no curve, since every group has the observed total.
   if ranks.has_one_value(exercise.first + exercise.second) { return Fraction(1, 1) }
 
-  total = F64(ranking.first_total) / 2
+  total = F64(ranking.doubled_total) / 2
   mean = ranking.mean()
   variance = ranking.variance()
   row = exercise.row
@@ -69,7 +69,7 @@ fn bell_curve_p(exercise: Exercise, ranking: Ranking) -> Fraction {
 
 spec fn is_generators_p_value(p: Fraction, ranking: Ranking, row: Row) -> Bool {
   any Generator.bell_curve(total, mean, variance, alternative) returned given {
-    identical(total, F64(ranking.first_total) / 2)
+    identical(total, F64(ranking.doubled_total) / 2)
       and identical(mean, ranking.mean())
       and identical(variance, ranking.variance())
       and alternative == row.alternative

@@ -9,8 +9,14 @@ const max_unmerged_rows = 30
 
 pub data WorkedKey { rows: List<TotalRow>, region: Region, answer: Answer }
 
-// One total that some group reaches, or a run of them. The totals are doubled.
-pub data TotalRow { lowest: Int, highest: Int, groups: Nat, counted: Counted, is_significant: Bool }
+// One total that some group reaches, or a run of them.
+pub data TotalRow {
+  doubled_lowest: Int,
+  doubled_highest: Int,
+  groups: Nat,
+  counted: Counted,
+  is_significant: Bool,
+}
 
 // Whether a total counts toward the p-value, as the observed one always does.
 pub type Counted = observed | yes | no
@@ -18,12 +24,11 @@ pub type Counted = observed | yes | no
 // The totals that would be significant. If none would, `empty` holds the smallest possible p-value.
 pub type Region = tails(Tails) | empty(Fraction)
 
-// Each limit is a doubled total that some group reaches, or none if that side has no significant
-// one.
-pub data Tails { at_most: Int?, at_least: Int?, true_size: Fraction }
+// Each limit is a total that some group reaches, or none if that side has no significant one.
+pub data Tails { doubled_at_most: Int?, doubled_at_least: Int?, true_size: Fraction }
 
-spec fn is_reached(total: Int, ranking: Ranking) -> Bool {
-  ways(ranking.ranks, ranking.first_size, total) > 0
+spec fn is_reached(doubled_total: Int, ranking: Ranking) -> Bool {
+  ways(ranking.doubled_ranks, ranking.first_size, doubled_total) > 0
 }
 
 spec fn groups_in(rows: [TotalRow]) -> Int { rows.sum(row => row.groups.value()) }
@@ -38,20 +43,22 @@ spec fn significant_groups(rows: [TotalRow]) -> Int {
 
 // So no total is in two rows.
 spec fn are_ascending(rows: [TotalRow]) -> Bool {
-  (every row in rows { row.lowest <= row.highest })
+  (every row in rows { row.doubled_lowest <= row.doubled_highest })
     and every later in 0..rows.size, earlier in 0..later {
-      rows[earlier].highest < rows[later].lowest
+      rows[earlier].doubled_highest < rows[later].doubled_lowest
     }
 }
 
-spec fn has_row(rows: [TotalRow], total: Int, is_significant: Bool) -> Bool {
+spec fn has_row(rows: [TotalRow], doubled_total: Int, is_significant: Bool) -> Bool {
   any row in rows {
-    row.lowest <= total <= row.highest and row.is_significant == is_significant
+    row.doubled_lowest <= doubled_total <= row.doubled_highest
+      and row.is_significant == is_significant
   }
 }
 
-spec fn Tails.include(self, total: Int) -> Bool {
-  (@at_most is some(high) and total <= high) or (@at_least is some(low) and total >= low)
+spec fn Tails.include(self, doubled_total: Int) -> Bool {
+  (@doubled_at_most is some(doubled_limit) and doubled_total <= doubled_limit)
+    or (@doubled_at_least is some(doubled_limit) and doubled_total >= doubled_limit)
 }
 
 spec fn Region.is_true_of(
@@ -61,21 +68,21 @@ spec fn Region.is_true_of(
   alpha: Fraction,
 ) -> Bool {
   match self {
-    :tails(tails) => (if tails.at_most is some(high) { is_reached(high, ranking) })
-      and (if tails.at_least is some(low) { is_reached(low, ranking) })
-      and every total: Int {
-        if is_reached(total, ranking) {
-          tails.include(total) == would_be_significant(total, ranking, alternative, alpha)
+    :tails(tails) => (if tails.doubled_at_most is some(doubled) { is_reached(doubled, ranking) })
+      and (if tails.doubled_at_least is some(doubled) { is_reached(doubled, ranking) })
+      and every doubled: Int {
+        if is_reached(doubled, ranking) {
+          tails.include(doubled) == would_be_significant(doubled, ranking, alternative, alpha)
         }
       }
-    :empty(p) => p.denominator.value() == choose(ranking.ranks.size, ranking.first_size)
-      and (any total: Int {
-        is_reached(total, ranking)
-          and p.numerator.value() == unusual_groups(total, ranking, alternative)
+    :empty(p) => p.denominator.value() == choose(ranking.doubled_ranks.size, ranking.first_size)
+      and (any doubled: Int {
+        is_reached(doubled, ranking)
+          and p.numerator.value() == unusual_groups(doubled, ranking, alternative)
       })
-      and every total: Int {
-        if is_reached(total, ranking) {
-          p.numerator.value() <= unusual_groups(total, ranking, alternative)
+      and every doubled: Int {
+        if is_reached(doubled, ranking) {
+          p.numerator.value() <= unusual_groups(doubled, ranking, alternative)
         }
       }
   }
@@ -87,14 +94,14 @@ pub fn WorkedKey.new(ranking: Ranking, alternative: Alternative, alpha: Fraction
 
   // **A total is called significant exactly when the new answer would be, if it were observed.**
   claim are_ascending(result.rows)
-  claim every total: Int {
-    if is_reached(total, ranking) {
-      has_row(result.rows, total, would_be_significant(total, ranking, alternative, alpha))
+  claim every doubled: Int {
+    if is_reached(doubled, ranking) {
+      has_row(result.rows, doubled, would_be_significant(doubled, ranking, alternative, alpha))
     }
   }
 
   // **The groups column adds up to the number of groups, and its counted rows to p's numerator.**
-  claim groups_in(result.rows) == choose(ranking.ranks.size, ranking.first_size)
+  claim groups_in(result.rows) == choose(ranking.doubled_ranks.size, ranking.first_size)
   claim counted_groups(result.rows) == result.answer.p.numerator.value()
 
   // **The true size is the significant rows' share of the groups, and never exceeds alpha.**
@@ -134,14 +141,14 @@ pub fn WorkedKey.new(ranking: Ranking, alternative: Alternative, alpha: Fraction
 fn row_per_total(totals: Totals, critical: Int?) -> List<TotalRow> {
   claim result.size == totals.reached.size
   claim every at, total in totals.reached {
-    result[at].lowest == result[at].highest == total.doubled
+    result[at].doubled_lowest == result[at].doubled_highest == total.doubled
       and result[at].groups == total.groups
       and result[at].is_significant == (critical is some(lowest) and total.extremity >= lowest)
   }
 
   claim groups_in(result) == totals.reached.sum(total => total.groups.value())
   claim counted_groups(result) == exact.groups_from(
-    exact.extremity(totals.ranking.first_total, totals.ranking, totals.alternative),
+    exact.extremity(totals.ranking.doubled_total, totals.ranking, totals.alternative),
     totals.reached,
   )
   claim significant_groups(result)
@@ -149,10 +156,10 @@ fn row_per_total(totals: Totals, critical: Int?) -> List<TotalRow> {
 
   observed = totals.observed_extremity()
   totals.reached.map(total => TotalRow {
-    lowest: total.doubled,
-    highest: total.doubled,
+    doubled_lowest: total.doubled,
+    doubled_highest: total.doubled,
     groups: total.groups,
-    counted: counted_as(total.doubled == totals.ranking.first_total, total.extremity >= observed),
+    counted: counted_as(total.doubled == totals.ranking.doubled_total, total.extremity >= observed),
     is_significant: critical is some(lowest) and total.extremity >= lowest,
   })
 }
@@ -169,7 +176,7 @@ fn merged(rows: [TotalRow]) -> List<TotalRow> {
   claim significant_groups(result) == significant_groups(rows)
   claim if are_ascending(rows) { are_ascending(result) }
   claim if are_ascending(rows) {
-    every row in rows { has_row(result, row.lowest, row.is_significant) }
+    every row in rows { has_row(result, row.doubled_lowest, row.is_significant) }
   }
 
   var runs = List<TotalRow>()
@@ -177,13 +184,13 @@ fn merged(rows: [TotalRow]) -> List<TotalRow> {
     invariant counted_groups(runs) == counted_groups(rows[..at])
     invariant significant_groups(runs) == significant_groups(rows[..at])
     invariant if runs.size > 0 {
-      at > 0 and runs[runs.size - 1].highest == rows[at - 1].highest
+      at > 0 and runs[runs.size - 1].doubled_highest == rows[at - 1].doubled_highest
     }
 
     if edit runs.last() is some(run)
         and run.counted == row.counted
         and run.is_significant == row.is_significant {
-      run.highest = row.highest
+      run.doubled_highest = row.doubled_highest
       run.groups = run.groups.add(row.groups)
     } else {
       runs.push(row)
@@ -205,11 +212,11 @@ fn tails_from(critical: Int, totals: Totals) -> Tails {
     result.include(total.doubled) == (total.extremity >= critical)
   }
 
-  claim if result.at_most is some(high) { is_reached(high, totals.ranking) }
-  claim if result.at_least is some(low) { is_reached(low, totals.ranking) }
+  claim if result.doubled_at_most is some(doubled) { is_reached(doubled, totals.ranking) }
+  claim if result.doubled_at_least is some(doubled) { is_reached(doubled, totals.ranking) }
   claim result.true_size.numerator.value() == exact.groups_from(critical, totals.reached)
   claim result.true_size.denominator.value()
-    == choose(totals.ranking.ranks.size, totals.ranking.first_size)
+    == choose(totals.ranking.doubled_ranks.size, totals.ranking.first_size)
 
   reached = totals.reached
   first_usual =
@@ -218,8 +225,8 @@ fn tails_from(critical: Int, totals: Totals) -> Tails {
     else panic("some total's p-value is 1")
 
   Tails {
-    at_most: reached.get(first_usual - 1)?.doubled,
-    at_least: reached.get(last_usual + 1)?.doubled,
+    doubled_at_most: reached.get(first_usual - 1)?.doubled,
+    doubled_at_least: reached.get(last_usual + 1)?.doubled,
     true_size: totals.tail(critical),
   }
 }

@@ -69,7 +69,7 @@ fn total_table(rows: [TotalRow]) -> Text {
   var lines: List<List<Text>> = [["  total", "groups", "counted", "significant"]]
   for row in rows {
     lines.push([
-      "  {span(halved(row.lowest), halved(row.highest))}",
+      "  {span(halved(row.doubled_lowest), halved(row.doubled_highest))}",
       "{row.groups}",
       row.counted.name,
       if row.is_significant { "yes" } else { "no" },
@@ -88,8 +88,8 @@ fn region_lines(region: Region, alpha: Fraction) -> Text {
     :empty(p) => "  Significant totals: none\n  Smallest possible p: {exact_text(p, alpha)}\n"
     :tails(tails) => {
       var sides = List<Text>()
-      if tails.at_most is some(total) { sides.push("{halved(total)} or less") }
-      if tails.at_least is some(total) { sides.push("{halved(total)} or more") }
+      if tails.doubled_at_most is some(doubled) { sides.push("{halved(doubled)} or less") }
+      if tails.doubled_at_least is some(doubled) { sides.push("{halved(doubled)} or more") }
       "  Significant totals: {sides.join(", ")}\n  True size: {exact_text(tails.true_size, alpha)}\n"
     }
   }

@@ -6,16 +6,18 @@ proof fn stays_rare(totals: Totals, low: Int, high: Int, alpha: Fraction) {
 }
 
 proof fn own_total_is_ignored(
-  limit: Int,
-  observed: Int,
+  doubled_limit: Int,
+  doubled_observed: Int,
   a: Ranking,
   b: Ranking,
   alternative: Alternative,
 ) {
-  require a.ranks == b.ranks, a.first_size == b.first_size
+  require a.doubled_ranks == b.doubled_ranks, a.first_size == b.first_size
 
-  claim unusual_groups_below(limit, observed, a, alternative)
-    == unusual_groups_below(limit, observed, b, alternative)
+  claim unusual_groups_below(doubled_limit, doubled_observed, a, alternative)
+    == unusual_groups_below(doubled_limit, doubled_observed, b, alternative)
 
-  if limit > 0 { own_total_is_ignored(limit - 1, observed, a, b, alternative) }
+  if doubled_limit > 0 {
+    own_total_is_ignored(doubled_limit - 1, doubled_observed, a, b, alternative)
+  }
 }

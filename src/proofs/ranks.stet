@@ -100,48 +100,53 @@ proof fn untied_total(first: [Fraction], second: [Fraction], size: Int) {
 }
 
 // The ranks are all different, and there are only as many places as ranks.
-proof fn untied_ranks(pool: [Fraction], ranks: [Int]) {
-  require are_distinct(pool), ranks.is_sorted(), is_permutation(ranks, doubled_ranks(pool))
+proof fn untied_ranks(pool: [Fraction], doubled_sorted: [Int]) {
+  require are_distinct(pool),
+    doubled_sorted.is_sorted(),
+    is_permutation(doubled_sorted, doubled_ranks(pool))
 
-  claim every at, rank in ranks { rank == 2 * (at + 1) }
+  claim every at, doubled in doubled_sorted { doubled == 2 * (at + 1) }
 
-  unsorted = doubled_ranks(pool)
-  prove every at, rank in unsorted {
-    rank == 2 * place(pool, at) and 2 <= rank <= 2 * pool.size
+  doubled_unsorted = doubled_ranks(pool)
+  prove every at, doubled in doubled_unsorted {
+    doubled == 2 * place(pool, at) and 2 <= doubled <= 2 * pool.size
   } by {
     untied_rank(pool, at)
   }
 
   prove every later in 0..pool.size, earlier in 0..later {
-    unsorted[earlier] != unsorted[later]
+    doubled_unsorted[earlier] != doubled_unsorted[later]
   } by {
     places_follow_input_order(pool, earlier, later)
   }
 
-  sorted_evens(ranks, unsorted)
+  sorted_evens(doubled_sorted, doubled_unsorted)
 }
 
-proof fn sorted_evens(ranks: [Int], unsorted: [Int]) {
-  require ranks.is_sorted(), is_permutation(ranks, unsorted)
-  require every rank in unsorted { rank % 2 == 0 and 2 <= rank <= 2 * unsorted.size }
-  require every later in 0..unsorted.size, earlier in 0..later {
-    unsorted[earlier] != unsorted[later]
+proof fn sorted_evens(doubled_sorted: [Int], doubled_unsorted: [Int]) {
+  require doubled_sorted.is_sorted(), is_permutation(doubled_sorted, doubled_unsorted)
+  require every doubled in doubled_unsorted {
+    doubled % 2 == 0 and 2 <= doubled <= 2 * doubled_unsorted.size
   }
 
-  claim every at, rank in ranks { rank == 2 * (at + 1) }
+  require every later in 0..doubled_unsorted.size, earlier in 0..later {
+    doubled_unsorted[earlier] != doubled_unsorted[later]
+  }
+
+  claim every at, doubled in doubled_sorted { doubled == 2 * (at + 1) }
 
   // The ranks below one keep it from being lower, and those above keep it from being higher.
-  prove every at, rank in ranks { rank == 2 * (at + 1) } by {
-    rises_by_two(ranks, 0, at)
-    rises_by_two(ranks, at, ranks.size - 1)
+  prove every at, doubled in doubled_sorted { doubled == 2 * (at + 1) } by {
+    rises_by_two(doubled_sorted, 0, at)
+    rises_by_two(doubled_sorted, at, doubled_sorted.size - 1)
   }
 }
 
-proof fn rises_by_two(ranks: [Int], low: Int, high: Int) {
-  require 0 <= low <= high < ranks.size,
-    every at in 1..ranks.size { ranks[at - 1] + 2 <= ranks[at] }
+proof fn rises_by_two(doubled_sorted: [Int], low: Int, high: Int) {
+  require 0 <= low <= high < doubled_sorted.size,
+    every at in 1..doubled_sorted.size { doubled_sorted[at - 1] + 2 <= doubled_sorted[at] }
 
-  claim ranks[low] + 2 * (high - low) <= ranks[high]
+  claim doubled_sorted[low] + 2 * (high - low) <= doubled_sorted[high]
 
-  if low < high { rises_by_two(ranks, low, high - 1) }
+  if low < high { rises_by_two(doubled_sorted, low, high - 1) }
 }
