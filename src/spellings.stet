@@ -10,22 +10,22 @@ data Spelling { text: Text, first_place: Int }
 
 spec fn is_as_typed(tie: Tie, exercise: Exercise) -> Bool {
   cell = if tie.in_first > 0 { exercise.row.first } else { exercise.row.second }
-  (any word in cell.word_list() { word == tie.value })
+  (any word in cell.word_list() { word == tie.text })
     and any value in exercise.first + exercise.second {
-      value.is_written_as(tie.value) and tie.is_true_of(value, exercise.first, exercise.second)
+      value.is_written_as(tie.text) and tie.is_true_of(value, exercise.first, exercise.second)
     }
 }
 
-// Returns the exercise's ties, each with a value that was typed in place of its plain decimal.
+// Returns the exercise's ties, each with a text that was typed in place of its plain decimal.
 pub fn ties_as_written(exercise: Exercise) -> List<Tie> {
-  // **Each value is one that was typed, in the first sample if that has the number, and is the
+  // **Each text is one that was typed, in the first sample if that has the number, and is the
   // number that its row counts and ranks.**
   claim every tie in result { is_as_typed(tie, exercise) }
 
-  // **Nothing but the values differs from the plain table.**
+  // **Nothing but the texts differs from the plain table.**
   spec plain = ties.list(exercise.first, exercise.second)
   claim result.size == plain.size
-  claim every at, tie in result { tie == Tie { ..plain[at], value: tie.value } }
+  claim every at, tie in result { tie == Tie { ..plain[at], text: tie.text } }
 
   pool = exercise.first + exercise.second
   first = spellings_in(exercise.row.first, exercise.first, pool)
@@ -33,7 +33,7 @@ pub fn ties_as_written(exercise: Exercise) -> List<Tie> {
   listed = ties.list(exercise.first, exercise.second)
   written = listed.map(tie => Tie {
     ..tie,
-    value: finest(if tie.in_first > 0 { first } else { second }, tie.first_place),
+    text: finest(if tie.in_first > 0 { first } else { second }, tie.first_place),
   })
 
   prove every at, tie in written { is_as_typed(tie, exercise) } by {

@@ -1,7 +1,7 @@
 import ./helpers { exercise }
 
 fn shown(first: Str, second: Str) -> Text {
-  ties_as_written(exercise(first, second, :less)).map(tie => tie.value).join(" ")
+  ties_as_written(exercise(first, second, :less)).map(tie => tie.text).join(" ")
 }
 
 test "a value keeps its zeros, sign and exponent" {

@@ -4,8 +4,9 @@ part proofs/ties
 import ./fractions { Fraction }
 import ./ranks
 
-// A value, as a key shows it, with any others that equal it. Ties are ordered by their first field.
-pub data Tie { first_place: Int, last_place: Int, in_first: Int, in_second: Int, value: Text }
+// A value with any others that equal it. `text` is how a worked key shows that value. Ties are
+// ordered by their first field.
+pub data Tie { first_place: Int, last_place: Int, in_first: Int, in_second: Int, text: Text }
 
 Tie is Ordered
 
@@ -36,7 +37,7 @@ pub fn list(first: [Fraction], second: [Fraction]) -> List<Tie> {
   claim every at in 1..result.size { result[at - 1].first_place < result[at].first_place }
 
   // The proof that order is ignored needs this.
-  claim has_every_tie(first, second)
+  claim tie_of_always_returns(first, second)
 
   var ties = tie_per_value(first, second).sorted()
   prove every value in first + second {
@@ -54,14 +55,14 @@ pub fn list(first: [Fraction], second: [Fraction]) -> List<Tie> {
 
 fn tie_per_value(first: [Fraction], second: [Fraction]) -> List<Tie> {
   claim result.size == first.size + second.size
-  claim has_every_tie(first, second)
+  claim tie_of_always_returns(first, second)
   claim every at, value in first + second { result[at].is_true_of(value, first, second) }
 
   (first + second).map(value => tie_of(value, first, second))
 }
 
 fn tie_of(value: Fraction, first: [Fraction], second: [Fraction]) -> Tie {
-  claim result.is_true_of(value, first, second) and result.value == value.plain_decimal()
+  claim result.is_true_of(value, first, second) and result.text == value.plain_decimal()
 
   (below_in_first, in_first) = count_below_and_equal(value, first)
   (below_in_second, in_second) = count_below_and_equal(value, second)
@@ -71,7 +72,7 @@ fn tie_of(value: Fraction, first: [Fraction], second: [Fraction]) -> Tie {
     last_place: below + in_first + in_second,
     in_first,
     in_second,
-    value: value.plain_decimal(),
+    text: value.plain_decimal(),
   }
 }
 
@@ -97,7 +98,8 @@ pub proof fn order_is_ignored(
       and list(first_reordered, second_reordered) returns after {
     before == after
   } by {
-    if has_every_tie(first, second) and has_every_tie(first_reordered, second_reordered) {
+    if tie_of_always_returns(first, second)
+        and tie_of_always_returns(first_reordered, second_reordered) {
       ties_are_only_reordered(first, second, first_reordered, second_reordered)
     }
   }

@@ -3,9 +3,9 @@ import ./ranks { Ranking }
 
 test "a value is listed once, however it's spelled" {
   expect list(numbers("2.0 -1 20e-1"), numbers("7 2")) == [
-    Tie { value: "-1", in_first: 1, in_second: 0, first_place: 1, last_place: 1 },
-    Tie { value: "2", in_first: 2, in_second: 1, first_place: 2, last_place: 4 },
-    Tie { value: "7", in_first: 0, in_second: 1, first_place: 5, last_place: 5 },
+    Tie { text: "-1", in_first: 1, in_second: 0, first_place: 1, last_place: 1 },
+    Tie { text: "2", in_first: 2, in_second: 1, first_place: 2, last_place: 4 },
+    Tie { text: "7", in_first: 0, in_second: 1, first_place: 5, last_place: 5 },
   ]
 }
 

@@ -49,7 +49,7 @@ fn value_table(values: [Tie]) -> Text {
   var lines: List<List<Text>> = [["  value", "first", "second", "places", "rank"]]
   for tie in values {
     lines.push([
-      "  {tie.value}",
+      "  {tie.text}",
       "{tie.in_first}",
       "{tie.in_second}",
       span("{tie.first_place}", "{tie.last_place}"),

@@ -86,7 +86,9 @@ proof fn tied_values_agree(a: Fraction, b: Fraction, sample: [Fraction]) {
   if sample.last() is some(last) { tied_values_agree(a, b, sample[..sample.size - 1]) }
 }
 
-spec fn has_every_tie(first: [Fraction], second: [Fraction]) -> Bool {
+// Says only that `tie_of` returns, and doesn't panic, for each of these samples' values. It's
+// ordinary code, so a lemma has to know this before it can speak of the results.
+spec fn tie_of_always_returns(first: [Fraction], second: [Fraction]) -> Bool {
   every value in first + second { tie_of(value, first, second) returns _ }
 }
 
@@ -97,7 +99,8 @@ proof fn ties_are_only_reordered(
   second_reordered: [Fraction],
 ) {
   require is_permutation(first, first_reordered), is_permutation(second, second_reordered)
-  require has_every_tie(first, second), has_every_tie(first_reordered, second_reordered)
+  require tie_of_always_returns(first, second),
+    tie_of_always_returns(first_reordered, second_reordered)
 
   spec pool = first + second
   spec reordered = first_reordered + second_reordered
