@@ -1,5 +1,6 @@
 // exercise_file.tests also tries ditto marks in generated files of many layouts.
-import ./exercise_file { ditto, header, mistake_in, one_row, read }
+import ./exercise_file { ditto, mistake_in, one_row, read }
+import ./helpers { columns, header }
 
 const ditto_mistake = "a lone quote may be a ditto mark, so write the cell out"
 
@@ -20,7 +21,7 @@ test "any other quoted cell is read" {
 }
 
 test "ditto marks that join one row's end to the next one's start are refused" {
-  top = "name,first,second,alternative,alpha,book,page,note\n"
+  top = "{columns},book,page,note\n"
   upper = `a,1,2,less,0.05,",","`
   expect mistake_in(top + upper + "\n" + `",",4,less,0.1,Rice,40,"`) == "line 2: {ditto_mistake}"
 
@@ -37,7 +38,7 @@ fn with_dittos(line: Str, marks: Int) -> Text {
 
 // Drawing seldom gives quotes that all pair up and still leave a row of the right length.
 test "two rows are refused, whichever of their cells are ditto marks" {
-  top = "name,first,second,alternative,alpha,book,page,note"
+  top = "{columns},book,page,note"
   upper_marks = each(0..256)
   upper = with_dittos("a,1,2,less,0.05,Moore,12,easy", upper_marks)
   files = List.filled_by(256, marks => {

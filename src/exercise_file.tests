@@ -1,8 +1,7 @@
 import random
 import ./exact { Alternative }
-import ./helpers { Scores, numbers, written }
+import ./helpers { Scores, columns, header, numbers, written }
 
-pub const header = "name,first,second,alternative,alpha\n"
 pub const one_row = "a,1,2,less,0.05\n"
 pub const ditto = `"`
 
@@ -68,7 +67,7 @@ data Dittos { column: u8, first_row: u8, row_count: RunLength, padding: Padding 
 type RunLength = Int where 1 <= it <= 4
 
 fn Layout.write(self, rows: [Row], dittos: [Dittos] = []) -> Text {
-  var names: List<Text> = ["name", "first", "second", "alternative", "alpha"]
+  var names: List<Text> = columns.split(',').map(name => "{name}")
   for is_named in @other_columns {
     names.push(if is_named { "note" } else { "" })
   }

@@ -3,6 +3,9 @@ import ./exercise_file
 import ./exercises { Exercise }
 import ./fractions { Fraction }
 
+pub const columns = "name,first,second,alternative,alpha"
+pub const header = "{columns}\n"
+
 pub fn number(text: Str) -> Fraction { Fraction.read(text) else panic("not a number") }
 
 pub fn numbers(text: Str) -> List<Fraction> { text.words().map(word => number(word)) }
@@ -21,7 +24,5 @@ pub fn exercise(
   alternative: Alternative,
   alpha: Str = "0.05",
 ) -> Exercise {
-  exercise_file.read(
-    "name,first,second,alternative,alpha\na,{first},{second},{alternative.word},{alpha}"
-  )[0]
+  exercise_file.read("{header}a,{first},{second},{alternative.word},{alpha}")[0]
 }

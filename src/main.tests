@@ -1,9 +1,8 @@
 // These tests run the real main on a simulated machine.
 import server/scenarios { CommandResult, run_command, start_command, write_file }
 import ./generator { Generator, RawKey }
-import ./helpers { exercise }
+import ./helpers { columns, header }
 
-const header = "name,first,second,alternative,alpha\n"
 const quiz = header + "Quiz,6 3 5 6 7,9 6 7 6 6 7,less,0.05\n"
 
 fn with_tool(scene: fn()) {
@@ -149,8 +148,7 @@ test "a heading's sizes show that a space between thousands separates values" wi
   })
 }
 
-const four_exercises = """
-  name,first,second,alternative,alpha
+const four_exercises = header + """
   Seedlings,12.1 13.4 11.8 12.9 13.0,14.2 15.1 13.8 14.9 13.2,less,0.05
   Reaction times,0.31 0.28 0.35,0.41 0.39 0.44,two-sided,0.05
   Hours of sleep,6 7 9 6 9 4,5 5 5,greater,0.05
@@ -192,8 +190,7 @@ test "--changed leaves out a conclusion that stands, but still counts it" with s
 }
 
 test "--worked puts a blank line between keys, and has no summary" with scenarios {
-  week = """
-    name,first,second,alternative,alpha
+  week = header + """
     Both sides,0.31 0.28 0.35,0.41 0.39 0.44,two-sided,0.1
     One side,5 4,1 1 1 1 1 2,two-sided,0.05
 
@@ -435,16 +432,6 @@ test "--as-written without --worked is refused before any exercise is read" with
   })
 }
 
-test "a mistake stops the run before any worked key" with scenarios {
-  with_tool(() => {
-    input = header + "Eggs,2 2,1 3 3,less,0.2\nTypo,1 x,2,less,0.05\n"
-    expect run_command("--worked", input: input) == CommandResult {
-      exit_code: 1,
-      stderr: "recheck: line 3: \"x\" in the first sample isn't a number\n",
-    }
-  })
-}
-
 test "the help describes each option" with scenarios {
   with_tool(() => {
     help = run_command("--help").stdout
@@ -454,12 +441,13 @@ test "the help describes each option" with scenarios {
   })
 }
 
-test "a mistake anywhere in the file stops the run before any answer" with scenarios {
+test "a mistake anywhere in the file stops the run before any answer or key" with scenarios {
   with_tool(() => {
-    expect run_command("", input: quiz + "b,1 x,2,less,0.05\n") == CommandResult {
-      exit_code: 1,
-      stderr: "recheck: line 3: \"x\" in the first sample isn't a number\n",
-    }
+    expect run_command(each("", "--worked"), input: quiz + "Typo,1 x,2,less,0.05\n")
+      == CommandResult {
+        exit_code: 1,
+        stderr: "recheck: line 3: \"x\" in the first sample isn't a number\n",
+      }
   })
 }
 
@@ -471,12 +459,12 @@ test "ditto marks are refused with their row's line, under every option" with sc
       3,
     ),
     (
-      "name,first,second,alternative,alpha,source\nA,1 2 3,4 5 6,less,0.05,Week 1\n"
+      "{columns},source\nA,1 2 3,4 5 6,less,0.05,Week 1\n"
         + "B,1 2 3,4 5 6,less,0.05,\"\nC,1 2 3,4 5 6,two-sided,0.05,\"\n",
       3,
     ),
     (
-      "name,first,second,alternative,alpha\r\nPots,1 2 3,4 5 6,less,0.05\r\n\r\n"
+      "{columns}\r\nPots,1 2 3,4 5 6,less,0.05\r\n\r\n"
         + "\" ,1 2 3,4 5 6,two-sided,0.05\r\n\",1 2 3,4 5 6,greater,0.05\r\n",
       4,
     ),
@@ -491,7 +479,7 @@ test "ditto marks are refused with their row's line, under every option" with sc
 }
 
 test "other quoted cells are read, even over several lines" with scenarios {
-  input = "name,first,second,alternative,alpha,source\n"
+  input = "{columns},source\n"
     + "A,\"\n1 2 3\",4 5 6,less,0.05,\"Week 1, page 2\nWeek 2, page 7\"\n"
     + "B,1 2 3,4 5 6,two-sided,0.05,\"\"\"\"\n"
     + "D,1 2,3,less,0.5,\", and so on\"\n"
@@ -529,34 +517,17 @@ test "lost output exits with 3" with scenarios {
   })
 }
 
-type BrokenGenerator {}
-
-BrokenGenerator is Generator {
-  fn answer(self, _first: Str, _second: Str, _alternative: Str, _alpha: Str) -> RawKey
-      fails glue.LibraryError {
-    fail glue.LibraryError { message: "division by zero" }
-  }
-
-  fn bell_curve(self, _total: F64, _mean: F64, _variance: F64, _alternative: Str) -> F64
-      fails glue.LibraryError {
-    panic("there's no key to explain")
-  }
-}
-
-test "a generator that fails is reported with its exercise" with Generator = BrokenGenerator {} {
-  expect check_exercise(exercise("1", "2", :less)) fails Failure {
-    exit_code: 3,
-    message: "a: the old generator failed: division by zero",
-  }
-}
-
 // Gives these answers for the exercise whose alpha is 0.05, and the right key for "1,2,less,0.1".
-type ScriptedGenerator { key: RawKey, trial: F64? }
+// It fails when it's asked for an answer that is none.
+type ScriptedGenerator { key: RawKey?, trial: F64? }
 
 ScriptedGenerator is Generator {
   fn answer(self, _first: Str, _second: Str, _alternative: Str, alpha: Str) -> RawKey
       fails glue.LibraryError {
-    if alpha == "0.05" { return @key }
+    if alpha == "0.05" {
+      return @key else fail glue.LibraryError { message: "division by zero" }
+    }
+
     RawKey { total: 1, p: 0.1587, is_significant: false }
   }
 
@@ -583,6 +554,12 @@ fn expect_stop_at_quiz(problem: Str) {
     expect run_command("", input: input) == CommandResult { exit_code: 3, stdout, stderr }
     expect run_command("--changed", input: input) == CommandResult { exit_code: 3, stderr }
   })
+}
+
+test "a generator that fails is reported with its exercise" with scenarios {
+  with Generator = ScriptedGenerator { key: none, trial: none } {
+    expect_stop_at_quiz("failed: division by zero")
+  }
 }
 
 test "a generator that fails in a trial stops the report there" with scenarios {
