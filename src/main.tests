@@ -45,38 +45,15 @@ test "a trial's p-value just above alpha isn't shown as alpha" with scenarios {
   })
 }
 
+const alpha_as_written: Str = embed "command/expected/alpha_as_written.txt"
+
 test "a trial is judged by alpha as it's written, and the old key isn't" with scenarios {
   input = header
     + "C,1 2,2 1,two-sided,0.99999999999999999\n"
     + "Just under,1 2,2 1,less,0.49999999999999999\n"
     + "At alpha,1 2,2 1,less,0.5\n"
-  expected = """
-    C (sizes 2 and 2, two-sided, alpha 0.99999999999999999): CHANGED by ties
-      old key            rank total 4  significant      p = 0.4386
-      shared ranks only  rank total 5  not significant  p = 1.0000
-      exact count only   rank total 4  significant      p = 4/6 = 0.6667
-      new answer         rank total 5  not significant  p = 6/6 = 1.0000
-
-    Just under (sizes 2 and 2, less, alpha 0.49999999999999999): CHANGED by ties
-      old key            rank total 4  significant      p = 0.2193
-      shared ranks only  rank total 5  not significant  p = 0.5000
-      exact count only   rank total 4  significant      p = 2/6 = 0.3333
-      new answer         rank total 5  not significant  p = 5/6 = 0.8333
-
-    At alpha (sizes 2 and 2, less, alpha 0.5): CHANGED by ties and the approximation together
-      old key            rank total 4  significant      p = 0.2193
-      shared ranks only  rank total 5  significant      p = 0.5000
-      exact count only   rank total 4  significant      p = 2/6 = 0.3333
-      new answer         rank total 5  not significant  p = 5/6 = 0.8333
-
-    Changed: 3 of 3 exercises
-      C
-      Just under
-      At alpha
-
-    """
   with_tool(() => {
-    expect run_command("", input: input) == CommandResult { stdout: expected }
+    expect run_command("", input: input) == CommandResult { stdout: alpha_as_written }
 
     // The generator reads this alpha as 0.5.
     key = run_command("", input: header + "a,1 4,2 3,less,0.49999999999999999").stdout.lines()[1]
@@ -84,46 +61,16 @@ test "a trial is judged by alpha as it's written, and the old key isn't" with sc
   })
 }
 
+const tiny_p_values: Str = embed "command/expected/tiny_p_values.txt"
+
 test "a trial's p-value below 1e-12 is shown as that, if it's significant" with scenarios {
   input = header
     + "Fifty,1,{"2 ".repeat(50)},two-sided,0.05\n"
     + "Fifty-one,1,{"2 ".repeat(51)},two-sided,0.05\n"
     + "Strict,{"1 ".repeat(10)},{"2 ".repeat(100)},two-sided,1e-13\n"
     + "Stricter,{"1 ".repeat(28)},{"2 ".repeat(28)},two-sided,1e-14\n"
-  expected = """
-    Fifty (sizes 1 and 50, two-sided, alpha 0.05): CHANGED by ties or the approximation, either alone
-      old key            rank total 1  not significant  p = 0.0894
-      shared ranks only  rank total 1  significant      p = 0.000000000002
-      exact count only   rank total 1  significant      p = 2/51 = 0.0392
-      new answer         rank total 1  significant      p = 1/51 = 0.0196
-
-    Fifty-one (sizes 1 and 51, two-sided, alpha 0.05): CHANGED by ties or the approximation, either alone
-      old key            rank total 1  not significant  p = 0.0893
-      shared ranks only  rank total 1  significant      p < 1e-12
-      exact count only   rank total 1  significant      p = 2/52 = 0.0385
-      new answer         rank total 1  significant      p = 1/52 = 0.0192
-
-    Strict (sizes 10 and 100, two-sided, alpha 1e-13): CHANGED by ties or the approximation, either alone
-      old key            rank total 55  not significant  p = 0.0000
-      shared ranks only  rank total 55  significant      p < 1e-12
-      exact count only   rank total 55  significant      p = 2/46897636623981 = 0.00000000000004
-      new answer         rank total 55  significant      p = 1/46897636623981 = 0.00000000000002
-
-    Stricter (sizes 28 and 28, two-sided, alpha 1e-14): CHANGED by the approximation
-      old key            rank total 406  not significant  p = 0.0000
-      shared ranks only  rank total 406  not significant  p = 0.0000000000001
-      exact count only   rank total 406  significant      p = 2/7648690600760440 = 0.0000000000000003
-      new answer         rank total 406  significant      p = 2/7648690600760440 = 0.0000000000000003
-
-    Changed: 4 of 4 exercises
-      Fifty
-      Fifty-one
-      Strict
-      Stricter
-
-    """
   with_tool(() => {
-    expect run_command("", input: input) == CommandResult { stdout: expected }
+    expect run_command("", input: input) == CommandResult { stdout: tiny_p_values }
   })
 }
 
@@ -158,36 +105,18 @@ const four_exercises = header + """
 
 const seedlings = header + "Seedlings,12.1 13.4 11.8 12.9 13.0,14.2 15.1 13.8 14.9 13.2,less,0.05\n"
 
+const changed_report: Str = embed "command/expected/changed_report.txt"
+
 test "--changed leaves out a conclusion that stands, but still counts it" with scenarios {
-  expected = """
-    Reaction times (sizes 3 and 3, two-sided, alpha 0.05): CHANGED by the approximation
-      old key     rank total 6  significant      p = 0.0495
-      new answer  rank total 6  not significant  p = 2/20 = 0.1000
-
-    Hours of sleep (sizes 6 and 3, greater, alpha 0.05): CHANGED by ties and the approximation together
-      old key            rank total 36  not significant  p = 0.0607
-      shared ranks only  rank total 36  not significant  p = 0.0560
-      exact count only   rank total 36  not significant  p = 7/84 = 0.0833
-      new answer         rank total 36  significant      p = 4/84 = 0.0476
-
-    Taste (sizes 4 and 4, two-sided, alpha 0.05): CHANGED by ties or the approximation, either alone
-      old key            rank total 11  significant      p = 0.0433
-      shared ranks only  rank total 13  not significant  p = 0.1292
-      exact count only   rank total 11  not significant  p = 4/70 = 0.0571
-      new answer         rank total 13  not significant  p = 20/70 = 0.2857
-
-    Changed: 3 of 4 exercises
-      Reaction times
-      Hours of sleep
-      Taste
-
-    """
   with_tool(() => {
-    expect run_command("--changed", input: four_exercises) == CommandResult { stdout: expected }
+    expect run_command("--changed", input: four_exercises)
+      == CommandResult { stdout: changed_report }
     expect run_command("--changed", input: seedlings)
       == CommandResult { stdout: "Changed: 0 of 1 exercise\n" }
   })
 }
+
+const two_worked_keys: Str = embed "command/expected/two_worked_keys.txt"
 
 test "--worked puts a blank line between keys, and has no summary" with scenarios {
   week = header + """
@@ -195,151 +124,19 @@ test "--worked puts a blank line between keys, and has no summary" with scenario
     One side,5 4,1 1 1 1 1 2,two-sided,0.05
 
     """
-  expected = """
-    Both sides (two-sided, alpha 0.1)
-      value  first  second  places  rank
-      0.28   1      0       1       1
-      0.31   1      0       2       2
-      0.35   1      0       3       3
-      0.39   0      1       4       4
-      0.41   0      1       5       5
-      0.44   0      1       6       6
-      Rank total: 1 + 2 + 3 = 6
-      Groups: 20, with average total 10.5
-      total  groups  counted   significant
-      6      1       observed  yes
-      7      1       no        no
-      8      2       no        no
-      9      3       no        no
-      10     3       no        no
-      11     3       no        no
-      12     3       no        no
-      13     2       no        no
-      14     1       no        no
-      15     1       yes       yes
-      Significant totals: 6 or less, 15 or more
-      True size: 2/20 = 0.1000
-      Answer: significant, p = 2/20 = 0.1000
-
-    One side (two-sided, alpha 0.05)
-      value  first  second  places  rank
-      1      0      5       1 to 5  3
-      2      0      1       6       6
-      4      1      0       7       7
-      5      1      0       8       8
-      Rank total: 7 + 8 = 15
-      Groups: 28, with average total 9
-      total  groups  counted   significant
-      6      10      no        no
-      9      5       no        no
-      10     5       no        no
-      11     5       no        no
-      13     1       no        no
-      14     1       no        no
-      15     1       observed  yes
-      Significant totals: 15 or more
-      True size: 1/28 = 0.0357
-      Answer: significant, p = 1/28 = 0.0357
-
-    """
   with_tool(() => {
     write_file("week.csv", week)
-    expect run_command("--worked week.csv") == CommandResult { stdout: expected }
+    expect run_command("--worked week.csv") == CommandResult { stdout: two_worked_keys }
     expect run_command("--worked", input: header) == CommandResult {}
   })
 }
 
+const changed_keys: Str = embed "command/expected/changed_keys.txt"
+
 test "with --worked and --changed, only the changed exercises get keys" with scenarios {
-  expected = """
-    Reaction times (two-sided, alpha 0.05)
-      value  first  second  places  rank
-      0.28   1      0       1       1
-      0.31   1      0       2       2
-      0.35   1      0       3       3
-      0.39   0      1       4       4
-      0.41   0      1       5       5
-      0.44   0      1       6       6
-      Rank total: 1 + 2 + 3 = 6
-      Groups: 20, with average total 10.5
-      total  groups  counted   significant
-      6      1       observed  no
-      7      1       no        no
-      8      2       no        no
-      9      3       no        no
-      10     3       no        no
-      11     3       no        no
-      12     3       no        no
-      13     2       no        no
-      14     1       no        no
-      15     1       yes       no
-      Significant totals: none
-      Smallest possible p: 2/20 = 0.1000
-      Answer: not significant, p = 2/20 = 0.1000
-
-    Hours of sleep (greater, alpha 0.05)
-      value  first  second  places  rank
-      4      1      0       1       1
-      5      0      3       2 to 4  3
-      6      2      0       5 to 6  5.5
-      7      1      0       7       7
-      9      2      0       8 to 9  8.5
-      Rank total: 1 + 5.5 + 5.5 + 7 + 8.5 + 8.5 = 36
-      Groups: 84, with average total 30
-      total  groups  counted   significant
-      21     1       no        no
-      22.5   2       no        no
-      24     4       no        no
-      25     3       no        no
-      25.5   2       no        no
-      26.5   6       no        no
-      27     2       no        no
-      28     12      no        no
-      28.5   2       no        no
-      29.5   6       no        no
-      30     4       no        no
-      30.5   6       no        no
-      31     3       no        no
-      31.5   2       no        no
-      32     3       no        no
-      32.5   6       no        no
-      33     1       no        no
-      33.5   6       no        no
-      34     3       no        no
-      35.5   6       no        no
-      36     1       observed  yes
-      38     3       yes       yes
-      Significant totals: 36 or more
-      True size: 4/84 = 0.0476
-      Answer: significant, p = 4/84 = 0.0476
-
-    Taste (two-sided, alpha 0.05)
-      value  first  second  places  rank
-      4      1      0       1       1
-      5      2      1       2 to 4  3
-      7      1      2       5 to 7  6
-      9      0      1       8       8
-      Rank total: 1 + 3 + 3 + 6 = 13
-      Groups: 70, with average total 18
-      total  groups  counted   significant
-      10     1       yes       yes
-      13     9       observed  no
-      15     6       no        no
-      16     9       no        no
-      17     1       no        no
-      18     18      no        no
-      19     1       no        no
-      20     9       no        no
-      21     6       no        no
-      23     9       yes       no
-      26     1       yes       yes
-      Significant totals: 10 or less, 26 or more
-      True size: 2/70 = 0.0286
-      Answer: not significant, p = 20/70 = 0.2857
-
-    """
   with_tool(() => {
     expect run_command("--changed --worked", input: four_exercises)
-      == CommandResult { stdout: expected }
+      == CommandResult { stdout: changed_keys }
     expect run_command("--worked --changed", input: seedlings) == CommandResult {}
   })
 }
@@ -382,42 +179,17 @@ test "values are shown as they were typed only with --as-written" with scenarios
   })
 }
 
+const changed_key_as_written: Str = embed "command/expected/changed_key_as_written.txt"
+
 test "--as-written works with --changed, and the options may come in any order" with scenarios {
   input = seedlings + "Reaction times,0.30 0.28 0.35,0.40 0.39 0.50,two-sided,0.05\n"
-  expected = """
-    Reaction times (two-sided, alpha 0.05)
-      value  first  second  places  rank
-      0.28   1      0       1       1
-      0.30   1      0       2       2
-      0.35   1      0       3       3
-      0.39   0      1       4       4
-      0.40   0      1       5       5
-      0.50   0      1       6       6
-      Rank total: 1 + 2 + 3 = 6
-      Groups: 20, with average total 10.5
-      total  groups  counted   significant
-      6      1       observed  no
-      7      1       no        no
-      8      2       no        no
-      9      3       no        no
-      10     3       no        no
-      11     3       no        no
-      12     3       no        no
-      13     2       no        no
-      14     1       no        no
-      15     1       yes       no
-      Significant totals: none
-      Smallest possible p: 2/20 = 0.1000
-      Answer: not significant, p = 2/20 = 0.1000
-
-    """
   options = each(
     "--changed --as-written --worked",
     "--as-written --worked --changed",
     "--worked --changed --as-written",
   )
   with_tool(() => {
-    expect run_command(options, input: input) == CommandResult { stdout: expected }
+    expect run_command(options, input: input) == CommandResult { stdout: changed_key_as_written }
   })
 }
 
