@@ -28,9 +28,10 @@ test "exercises come from a file or from standard input" with scenarios {
 }
 
 test "a missing file or a wrong option exits with 2" with scenarios {
+  file = each("x", "missing.csv")
   with_tool(() => {
-    expect run_command("x")
-      == CommandResult { exit_code: 2, stderr: "recheck: \"x\": no such file or folder\n" }
+    expect run_command(file)
+      == CommandResult { exit_code: 2, stderr: "recheck: \"{file}\": no such file or folder\n" }
     expect run_command("--what").exit_code == 2
     expect run_command("--help").stdout.contains("usage")
   })

@@ -13,6 +13,23 @@ test "a mistake anywhere in the file stops the run before any answer or key" wit
   })
 }
 
+test "only the first mistake is reported, and a blank line counts toward its line" with scenarios {
+  input = header + "A,1 2 3,4 5 6,two-sided,0.05\n\nB,1 2,3 4,less,5%\nC,1 x,2,less,0.05\n"
+  with_tool(() => {
+    expect run_command("--changed", input: input) == CommandResult {
+      exit_code: 1,
+      stderr: "recheck: line 4: alpha must be a number above 0 and below 1\n",
+    }
+  })
+}
+
+test "a missing column is named" with scenarios {
+  with_tool(() => {
+    expect run_command("", input: "name,first,second,alpha\nA,1 2,3 4,0.05\n")
+      == CommandResult { exit_code: 1, stderr: "recheck: there's no column named alternative\n" }
+  })
+}
+
 test "ditto marks are refused with their row's line, under every option" with scenarios {
   (input, line) = each(
     (
@@ -29,6 +46,10 @@ test "ditto marks are refused with their row's line, under every option" with sc
       "{columns}\r\nPots,1 2 3,4 5 6,less,0.05\r\n\r\n"
         + "\" ,1 2 3,4 5 6,two-sided,0.05\r\n\",1 2 3,4 5 6,greater,0.05\r\n",
       4,
+    ),
+    (
+      "{columns},book,page,note\nB,1 2 3,4 5 6,less,0.05,\",\",\"\n\",\",7 8 9,less,0.05,Rice,40,\"\n",
+      2,
     ),
   )
   options = each("", "--changed", "--worked", "--worked --changed", "--worked --as-written")

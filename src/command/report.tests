@@ -1,7 +1,26 @@
 // What the report says.
-import server/scenarios { CommandResult, run_command }
+import server/scenarios { CommandResult, run_command, write_file }
 import ../helpers { header }
 import ../main { with_tool }
+
+test "a file with no exercises gets just the summary" with scenarios {
+  with_tool(() => {
+    expect run_command("", input: header) == CommandResult { stdout: "Changed: 0 of 0 exercises\n" }
+  })
+}
+
+const repeated_names: Str = embed "expected/repeated_names.txt"
+
+test "each row of a spreadsheet is reported in order, even if names repeat" with scenarios {
+  sheet = "\u{feff}alpha,note, name,alternative,second,first\r\n,,,,,\r\n"
+    + "0.05,easy,\"Cats, dogs\", two-sided ,4 5 6,1 2 3\r\n"
+    + "0.05,easy,\"Same\", less ,5.0 5 5 5,5 5 5 5\r\n"
+    + "0.05,easy,\"Cats, dogs\", two-sided ,7 1 4 4,9 8 8\r\n\r\n"
+  with_tool(() => {
+    write_file("sheet.csv", sheet)
+    expect run_command("sheet.csv") == CommandResult { stdout: repeated_names }
+  })
+}
 
 test "a heading's sizes show that a space between thousands separates values" with scenarios {
   input = header
@@ -21,6 +40,19 @@ test "a heading's sizes show that a space between thousands separates values" wi
     """
   with_tool(() => {
     expect run_command("", input: input) == CommandResult { stdout: expected }
+  })
+}
+
+const more_places: Str = embed "expected/more_places.txt"
+
+test "a p-value gets more places if four would show 0 or cross alpha" with scenarios {
+  two_to_32 = List.filled_by(31, at => "{at + 2}").join(" ")
+  input = header
+    + "Close,3 2 3 6 3 5,6 5 6 4,less,0.05\n"
+    + "Far apart,1 2 3 4 5 6 7 8 9 10,11 12 13 14 15 16 17 18 19 20,less,0.05\n"
+    + "At alpha,1,{two_to_32},less,0.03125\n"
+  with_tool(() => {
+    expect run_command("", input: input) == CommandResult { stdout: more_places }
   })
 }
 

@@ -55,3 +55,15 @@ test "values are shown as they were typed only with --as-written" with scenarios
     expect run_command("--worked", input: input) == CommandResult { stdout: plain + rest }
   })
 }
+
+const several_spellings: Str = embed "expected/several_spellings.txt"
+
+test "--as-written shows the same spellings however a sample is ordered" with scenarios {
+  input = header
+    + "Mixed,13 13.0 1E3 1000,7 +7 13.00,greater,0.1\n"
+    + "Reversed,1000 1E3 13.0 13,13.00 +7 7,greater,0.1\n"
+  with_tool(() => {
+    expect run_command("--worked --as-written", input: input)
+      == CommandResult { stdout: several_spellings }
+  })
+}
