@@ -3,19 +3,14 @@
 import os
 import random
 import re
-import subprocess
 from collections import Counter
 from decimal import Context, Decimal
 from fractions import Fraction
 from itertools import combinations, groupby
 
-from brute_force import exact_text, random_exercise, rankings, run, varied_exercise
-
-
-def many_totals(rng):
-    """Has few ties, so that there are often about 30 totals or more, and any alpha."""
-    first, second = ([rng.randint(0, 15) for _ in range(rng.randint(2, 6))] for _ in range(2))
-    return first, second, rng.choice(["less", "greater", "two-sided"]), f"0.{rng.randint(1, 99):02}"
+from harness import run
+from model import exact_text, rankings
+from random_exercises import many_totals, random_exercise, varied_exercise
 
 
 def plain(number):
