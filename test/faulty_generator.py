@@ -4,7 +4,8 @@ import shutil
 import subprocess
 from pathlib import Path
 
-PROJECT = Path(__file__).resolve().parent.parent
+from harness import PROJECT, run
+
 NOT_A_PROBABILITY = "gave the p-value {}, which isn't from 0 to 1"
 CRASHED = "crashed, or gave an answer of the wrong type"
 
@@ -49,22 +50,28 @@ Before (sizes 1 and 1, less, alpha 0.1): the conclusion stands
 
 def build(patch):
     Path("legacy/answer_key.py").write_text((PROJECT / "legacy/answer_key.py").read_text() + patch)
-    run = subprocess.run(["stet", "build", "src/main.stet", "--dev", "-o", "faulty"], capture_output=True, text=True)
-    assert run.returncode == 0, run.stderr
+    process = subprocess.run(["stet", "build", "src/main.stet", "--dev", "-o", "faulty"], capture_output=True, text=True)
+    assert process.returncode == 0, process.stderr
 
 
-def outcome(text, *options):
-    run = subprocess.run(["./faulty", *options], input=text, capture_output=True, text=True)
+def around_quiz(alpha):
+    """Puts an exercise with ties between two that need no trials."""
+    untied = [1], [2], "less", "0.1"
+    return {"Before": untied, "Quiz": ([6, 3, 5, 6, 7], [9, 6, 7, 6, 6, 7], "less", alpha), "After": untied}
+
+
+def outcome(exercises, *options):
+    process = run(exercises, *options, program=["./faulty"], piped=True)
 
     # After a crash, the lines above the last are the runtime's own account of it.
-    return run.returncode, run.stdout, run.stderr.splitlines()[-1:]
+    return process.returncode, process.stdout, process.stderr.splitlines()[-1:]
 
 
-def check(text, report, message):
-    assert outcome(text) == (3, report, [message]), (text, outcome(text))
-    assert outcome(text, "--worked", "--changed") == (3, "", [message]), text
-    exit_code, keys, errors = outcome(text, "--worked")
-    assert (exit_code, keys.count("Answer:"), errors) == (0, 3, []), text
+def check(exercises, report, message):
+    assert outcome(exercises) == (3, report, [message]), (exercises, outcome(exercises))
+    assert outcome(exercises, "--worked", "--changed") == (3, "", [message]), exercises
+    exit_code, keys, errors = outcome(exercises, "--worked")
+    assert (exit_code, keys.count("Answer:"), errors) == (0, 3, []), exercises
 
 
 for folder in "src", "legacy":
@@ -75,10 +82,8 @@ for file in "package.stet", "requirements.txt":
 build(PATCH)
 for stage in 1, 2:
     for number, (_, problem) in enumerate(FAULTS):
-        quiz = f"Quiz,6 3 5 6 7,9 6 7 6 6 7,less,0.05{stage}{number}"
-        text = f"name,first,second,alternative,alpha\nBefore,1,2,less,0.1\n{quiz}\nAfter,1,2,less,0.1\n"
-        check(text, BEFORE, f"recheck: Quiz: the old generator {problem}")
+        check(around_quiz(f"0.05{stage}{number}"), BEFORE, f"recheck: Quiz: the old generator {problem}")
 
 # This generator exits as it's loaded.
 build("sys.exit(0)")
-check(text, "", f"recheck: Before: the old generator {CRASHED}")
+check(around_quiz("0.05"), "", f"recheck: Before: the old generator {CRASHED}")

@@ -1,23 +1,18 @@
 #!/usr/bin/env python3
 """Runs the built program on samples that are too large to list every group of."""
-import os
 import re
-import subprocess
 from math import comb
 
-
-def run(text, *options):
-    return subprocess.run([os.environ["PROGRAM"], *options], input=text, check=True, capture_output=True, text=True).stdout
+from harness import output
 
 
 def exact_p(first, second, alternative):
-    row = f"large,{' '.join(map(str, first))},{' '.join(map(str, second))},{alternative},0.05"
-    text = f"name,first,second,alternative,alpha\n{row}\n"
-    report = run(text)
+    exercises = {"large": (first, second, alternative, "0.05")}
+    report = output(exercises, piped=True)
     assert report.startswith(f"large (sizes {len(first)} and {len(second)}, "), report
     unusual, count = map(int, re.search(r"new answer.* p = (\d+)/(\d+)", report).groups())
 
-    key = run(text, "--worked")
+    key = output(exercises, "--worked", piped=True)
     rows = re.findall(r"(\d+) +(observed|yes|no) +(?:yes|no)\n", key)
     assert sum(int(groups) for groups, _ in rows) == count
     assert sum(int(groups) for groups, counted in rows if counted != "no") == unusual
@@ -33,8 +28,8 @@ fisher = sum(comb(105, ones) * comb(95, 100 - ones) for ones in range(60, 101))
 assert exact_p([1] * 60 + [0] * 40, [1] * 45 + [0] * 55, "greater") == (fisher, comb(200, 100))
 
 # The bell curve's p-value is too small for a float in the first of these, and nearly so in the second.
-rows = f"One,1,{'2 ' * 1600},two-sided,0.05\nFewer,1,{'2 ' * 1400},two-sided,0.05\n"
-assert run(f"name,first,second,alternative,alpha\n{rows}", "--changed") == """\
+lopsided = {"One": ([1], [2] * 1600, "two-sided", "0.05"), "Fewer": ([1], [2] * 1400, "two-sided", "0.05")}
+assert output(lopsided, "--changed", piped=True) == """\
 One (sizes 1 and 1600, two-sided, alpha 0.05): CHANGED by ties or the approximation, either alone
   old key            rank total 1  not significant  p = 0.0835
   shared ranks only  rank total 1  significant      p < 1e-12

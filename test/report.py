@@ -1,19 +1,17 @@
 #!/usr/bin/env python3
 """Compares the built program's report with a list of every group, on random exercises."""
-import os
 import random
 import re
 import sys
 from collections import Counter
 from fractions import Fraction
 from math import comb
-from pathlib import Path
 
-from harness import run
+from harness import PROJECT, output
 from model import decimal_text, exact_text, rankings, solve
 from random_exercises import balanced_exercise, random_exercise, varied_exercise
 
-GENERATOR = Path(__file__).resolve().parent.parent / "legacy" / "answer_key.py"
+GENERATOR = PROJECT / "legacy" / "answer_key.py"
 LINE = re.compile(r"  (.+?) +rank total (\S+) +(.*significant) +p = (.*)")
 VERDICTS = {
     (True, False): "CHANGED by ties",
@@ -61,12 +59,12 @@ def new_answers(report):
 
 
 rng = random.Random(1)
-program = [os.environ["PROGRAM"]]
 exercises = [random_exercise(rng) for _ in range(1500)] + [varied_exercise(rng) for _ in range(1500)]
 exercises += [balanced_exercise(rng) for _ in range(200)]
-report = run(program, exercises)
+numbered = dict(enumerate(exercises))
+report = output(numbered)
 *blocks, summary = report.split("\n\n")
-key_lines = run([sys.executable, GENERATOR], exercises).splitlines()
+key_lines = output(numbered, program=[sys.executable, GENERATOR]).splitlines()
 
 verdicts = [check(*parts) for parts in zip(exercises, blocks, key_lines, strict=True)]
 assert set(VERDICTS.values()) <= set(verdicts), Counter(verdicts)
@@ -78,4 +76,4 @@ assert summary.splitlines() == [f"Changed: {len(changed):,} of {len(exercises):,
 for first, second, _, _ in exercises:
     rng.shuffle(first)
     rng.shuffle(second)
-assert new_answers(run(program, exercises)) == new_answers(report)
+assert new_answers(output(numbered)) == new_answers(report)

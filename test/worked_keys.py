@@ -1,6 +1,5 @@
 #!/usr/bin/env python3
 """Compares the built program's worked keys with ones written from every split, on random exercises."""
-import os
 import random
 import re
 from collections import Counter
@@ -8,7 +7,7 @@ from decimal import Context, Decimal
 from fractions import Fraction
 from itertools import combinations, groupby
 
-from harness import run
+from harness import output
 from model import exact_text, rankings
 from random_exercises import many_totals, random_exercise, varied_exercise
 
@@ -75,32 +74,32 @@ def worked_key(name, first, second, alternative, alpha, as_written=False):
     return f"{name} ({alternative}, alpha {alpha})\n" + "".join(f"  {line}\n" for line in lines)
 
 
-def check_keys(output, keys):
-    for actual, expected in zip(re.split(r"(?<=\n)\n", output), keys, strict=True):
+def check_keys(printed, keys):
+    for actual, expected in zip(re.split(r"(?<=\n)\n", printed), keys, strict=True):
         assert actual == expected, f"\n{actual}\n{expected}"
 
 
 rng = random.Random(2)
-program = os.environ["PROGRAM"]
 exercises = [draw(rng) for draw in (random_exercise, varied_exercise, many_totals) for _ in range(400)]
+numbered = dict(enumerate(exercises))
 keys = [worked_key(number, *exercise) for number, exercise in enumerate(exercises)]
 written_keys = [worked_key(number, *exercise, as_written=True) for number, exercise in enumerate(exercises)]
-check_keys(run([program, "--worked"], exercises), keys)
-check_keys(run([program, "--worked", "--as-written"], exercises), written_keys)
+check_keys(output(numbered, "--worked"), keys)
+check_keys(output(numbered, "--worked", "--as-written"), written_keys)
 
-*blocks, summary = run([program], exercises).split("\n\n")
+*blocks, summary = output(numbered).split("\n\n")
 for block, key in zip(blocks, keys, strict=True):
     conclusion, p = re.search(r"new answer +rank total \S+ +(.*significant) +(p = .*)", block).groups()
     assert key.endswith(f"  Answer: {conclusion}, {p}\n"), (block, key)
 
 changed = [number for number, block in enumerate(blocks) if "CHANGED" in block]
 assert 0 < len(changed) < len(exercises)
-assert run([program, "--changed"], exercises) == "".join(f"{blocks[number]}\n\n" for number in changed) + summary
-assert run([program, "--changed", "--worked"], exercises) == "\n".join(keys[number] for number in changed)
-check_keys(run([program, "--changed", "--as-written", "--worked"], exercises), [written_keys[number] for number in changed])
+assert output(numbered, "--changed") == "".join(f"{blocks[number]}\n\n" for number in changed) + summary
+assert output(numbered, "--changed", "--worked") == "\n".join(keys[number] for number in changed)
+check_keys(output(numbered, "--changed", "--as-written", "--worked"), [written_keys[number] for number in changed])
 
 for first, second, _, _ in exercises:
     rng.shuffle(first)
     rng.shuffle(second)
-check_keys(run([program, "--worked"], exercises), keys)
-check_keys(run([program, "--worked", "--as-written"], exercises), written_keys)
+check_keys(output(numbered, "--worked"), keys)
+check_keys(output(numbered, "--worked", "--as-written"), written_keys)
