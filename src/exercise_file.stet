@@ -23,6 +23,10 @@ pub fn read(bytes: [u8]) -> List<Exercise> fails Mistake {
 }
 
 fn read_exercise(take row: Row, line: Int) -> Exercise {
+  // This adds only the line to what `Exercise.of_row` decides.
+  claim succeeds == (Exercise.of_row(row) succeeds)
+  claim if succeeds { result.row == row }
+
   Exercise.of_row(row) catch problem { fail mistake_on(line, problem.message) }
 }
 
