@@ -29,13 +29,13 @@ def check(exercise, block, key_line):
     old_total, old_exact, old_curve = solve(by_order, len(first), alternative)
     new_total, new_exact, new_curve = solve(shared, len(first), alternative)
     old = old_curve <= float(alpha)
-    ties_fixed, count_fixed, new = (p <= Fraction(alpha) for p in (new_curve, old_exact, new_exact))
+    shared_ranks_only, exact_count_only, new = (p <= Fraction(alpha) for p in (new_curve, old_exact, new_exact))
 
-    verdict = "the conclusion stands" if old == new else VERDICTS[ties_fixed == new, count_fixed == new]
+    verdict = "the conclusion stands" if old == new else VERDICTS[shared_ranks_only == new, exact_count_only == new]
     expected = [("old key", old_total, old, f"{old_curve:.4f}")]
     if old != new and len(set(shared)) < len(shared):
-        expected.append(("shared ranks only", new_total, ties_fixed, decimal_text(Fraction(new_curve), alpha)))
-        expected.append(("exact count only", old_total, count_fixed, exact_text(old_exact, groups, alpha)))
+        expected.append(("shared ranks only", new_total, shared_ranks_only, decimal_text(Fraction(new_curve), alpha)))
+        expected.append(("exact count only", old_total, exact_count_only, exact_text(old_exact, groups, alpha)))
     expected.append(("new answer", new_total, new, exact_text(new_exact, groups, alpha)))
 
     heading, *lines = block.splitlines()

@@ -48,7 +48,8 @@ test "ditto marks are refused with their row's line, under every option" with sc
       4,
     ),
     (
-      "{columns},book,page,note\nB,1 2 3,4 5 6,less,0.05,\",\",\"\n\",\",7 8 9,less,0.05,Rice,40,\"\n",
+      "{columns},book,page,note\n"
+        + "B,1 2 3,4 5 6,less,0.05,\",\",\"\n\",\",7 8 9,less,0.05,Rice,40,\"\n",
       2,
     ),
   )
